@@ -1,0 +1,24 @@
+# Notes
+
+## Open questions
+1. **What is a small group?** The spec doesn't say. Here it's 1 to 4 students, in a total too, and
+   0 is always shown.
+2. **When does a table "need extra hiding"?** The spec's rule, that no row or column has exactly one
+   hidden cell, isn't enough to keep a count secret. Two stars that add up to 2 are both 1, and
+   several totals together can give away a star that no single one does. We took the safer reading:
+   a table needs more hiding whenever its totals leave a star only one possible value. So a few
+   tables that meet the spec's rule still get more stars than the old writer gave them.
+3. **Is a narrow range a leak?** Two stars that add up to 3 are 1 and 2 in some order. We allow
+   that, since neither is known exactly.
+4. **Do tables share students?** Each table is protected by itself. If two tables split the same
+   students, a total that's hidden in one may be shown in the other. So totals are hidden only as a
+   last resort, and the explanation warns of each table that hides one.
+
+## Rules that must always hold
+1. No count of 1 to 4 students is ever published.
+2. No row or column with a visible total has exactly one hidden cell.
+3. Nobody can work out a hidden number exactly by adding and subtracting the table's visible ones.
+4. Every visible number equals the source count, or the sum of the source counts for a total.
+5. Padding never hints at a hidden number's size.
+6. A table that needs no extra hiding matches the old writer's bytes.
+7. The private explanation never ends up in the public file.
