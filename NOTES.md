@@ -22,3 +22,12 @@
 5. Padding never hints at a hidden number's size.
 6. A table that needs no extra hiding matches the old writer's bytes.
 7. The private explanation never ends up in the public file.
+
+## Other rules
+- Tables, schools and categories are written in the order in which they first appear.
+- A missing count is refused, and not taken as 0. So is a repeated one, and a file with no counts.
+- A table can't add up to more than 999,999,999, since the layout has room for nine digits.
+- A name can't be blank, have a control character, or begin or end with a space. No school or
+  category may be named Total. Names are compared exactly, and each code point fills one position.
+- Other columns in the CSV file are ignored.
+- No error message quotes a count.

@@ -1,0 +1,90 @@
+// Reads the department's CSV file, which has a line for each table, school and category. No message
+// here quotes a count, since messages end up in logs.
+import csv
+import ./counts { Count, Names, Table }
+
+pub data Invalid { message: Text }
+
+data Entry { title: Text, school: Text, category: Text, count: Count }
+
+// Returns why a name can't be printed so that the old reader reads it back, or none if it can.
+fn name_problem(column: Str, name: Str) -> Str? {
+  if name.is_blank() { return "is blank" }
+  if name.char_list().any(char => char.is_unsafe_to_print()) { return "has a control character" }
+  if name != name.trim() { return "begins or ends with a space" }
+  if column != "table" and name.equals_no_case_ascii(counts.total_name) {
+    return "is named Total, but totals are worked out and not given"
+  }
+
+  none
+}
+
+fn invalid_line(reader: csv.Reader, problem: Str) -> Invalid {
+  Invalid { message: "line {reader.line}: {problem}" }
+}
+
+fn cell(reader: csv.Reader, column: Str) -> Text {
+  reader.get(column) else fail Invalid { message: "there's no column named {column}" }
+}
+
+fn read_name(reader: csv.Reader, column: Str) -> Text {
+  name = cell(reader, column)
+  if name_problem(column, name) is some(problem) {
+    fail invalid_line(reader, "the {column} {problem}")
+  }
+
+  name
+}
+
+fn parse_count(text: Str) -> Count? { Count.of(try text.parse_digits(10)) }
+
+fn read_entry(reader: csv.Reader) -> Entry {
+  Entry {
+    title: read_name(reader, "table"),
+    school: read_name(reader, "school"),
+    category: read_name(reader, "category"),
+    count: parse_count(cell(reader, "count"))
+      else fail invalid_line(reader, "the count isn't a whole number from 0 to 999,999,999"),
+  }
+}
+
+// The counts that have been read for one table. Sets keep names in the order of their first lines.
+type Draft {
+  schools: Set<Text> = Set(),
+  categories: Set<Text> = Set(),
+  counts: Map<(Text, Text), Count> = Map(),
+}
+
+fn Draft.finish(self, title: Str) -> Table {
+  names = Names { title, schools: @schools.keys(), categories: @categories.keys() }
+  rows = names.schools.map(school => names.categories.map(category => {
+    @counts.get((school, category))
+      else fail Invalid { message: "{title}: there's no count for {school}, {category}" }
+  }))
+
+  Table.of(names, rows)
+    else fail Invalid { message: "{title}: the counts add up to more than 999,999,999" }
+}
+
+fn read_drafts(text: Str) -> Map<Text, Draft> {
+  var drafts = Map<Text, Draft>(), reader = csv.named_reader(text, ',')
+  while reader.next() {
+    Entry { title, school, category, count } = read_entry(reader)
+    edit draft = drafts.get_or_insert(title, Draft {})
+    if draft.counts.has((school, category)) {
+      fail invalid_line(reader, "there's already a count for {school}, {category}")
+    }
+
+    draft.schools.add(school)
+    draft.categories.add(category)
+    draft.counts[(school, category)] = count
+  }
+
+  drafts
+}
+
+pub fn read_tables(text: Str) -> List<Table> {
+  drafts = read_drafts(text) catch csv.ParseError(e) { fail Invalid { message: "{e}" } }
+  if drafts.is_empty() { fail Invalid { message: "there are no counts" } }
+  drafts.map((title, draft) => draft.finish(title))
+}

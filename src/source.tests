@@ -1,0 +1,57 @@
+import tasks
+
+const header = "table,school,category,count\n"
+
+fn refusal(text: Str) -> Text {
+  _ = read_tables(text) catch e { return e.message }
+  "accepted"
+}
+
+test "lines in any order become tables with totals" {
+  tables = read_tables("{header}T,B,y,1\nU,A,x,7\nT,A,x,20\nT,A,y,300\nT,B,x,0\n")
+  expect tables.map(each_table => each_table.names) == [
+    Names { title: "T", schools: ["B", "A"], categories: ["y", "x"] },
+    Names { title: "U", schools: ["A"], categories: ["x"] },
+  ]
+  expect tables[0].figures == [[1, 0, 1], [300, 20, 320], [301, 20, 321]]
+  expect tables[1].figures == [[7, 7], [7, 7]]
+}
+
+test "a spreadsheet's export is read" {
+  tables = read_tables("\u{feff}count,note,category,school,table\r\n007,,x,\"A, B\",T\r\n\r\n")
+  expect tables[0].names.schools == ["A, B"] and tables[0].figures[0] == [7, 7]
+}
+
+test "a count has to be a whole number that fits" {
+  count = each("", "-1", "+1", "1.0", " 1", "*", "1000000000", "99999999999999999999999")
+  expect refusal("{header}T,A,x,{count}\n")
+    == "line 2: the count isn't a whole number from 0 to 999,999,999"
+}
+
+test "the totals have to fit too" {
+  expect refusal("{header}T,A,x,999999998\nT,B,x,1\n") == "accepted"
+  expect refusal("{header}T,A,x,999999999\n{each("T,B,x,1", "T,A,y,1")}\n")
+    == "T: the counts add up to more than 999,999,999"
+}
+
+test "a missing or repeated count is refused" {
+  expect refusal("{header}T,A,x,1\nT,B,y,1\n") == "T: there's no count for A, y"
+  expect refusal("{header}T,A,x,1\nT,A,x,1\n") == "line 3: there's already a count for A, x"
+  expect refusal(each("", header)) == "there are no counts"
+  expect refusal("table,school,count\nT,A,1\n") == "there's no column named category"
+}
+
+test "a name that would break the layout is refused" {
+  expect refusal("{header},A,x,1\n") == "line 2: the table is blank"
+  expect refusal("{header}T,\"A\nB\",x,1\n") == "line 2: the school has a control character"
+  expect refusal("{header}T,A, x,1\n") == "line 2: the category begins or ends with a space"
+  expect refusal("{header}T,TOTAL,x,1\n")
+    == "line 2: the school is named Total, but totals are worked out and not given"
+}
+
+test "damaged input is read or refused, without a panic" (position: u16, new_byte: u8?) {
+  var input = copy "{header}T,\"A\",x,1\nT,A,y,20\n".bytes
+  index = Int(position) % input.size
+  if new_byte is some(byte) { input[index] = byte } else { input.truncate(index) }
+  _ = tasks.isolated(limits: tasks.Limits { cpu: :total(1s) }, () => refusal(input.utf8_lossy()))
+}
