@@ -1,0 +1,46 @@
+// The fixed text layout, byte for byte as legacy/old_writer.py writes it. Only names set the
+// widths.
+import ./counts { Count }
+import ./sheet { Sheet }
+
+const number_width = 9
+const school_heading = "School"
+const legend = "* Not shown, to protect small groups."
+
+data Widths { name: Int, columns: List<Int> }
+
+fn Widths.of(names: counts.Names) -> Widths {
+  var name = school_heading.size
+  for school in names.schools { name = max(name, school.char_count()) }
+  Widths { name, columns: names.columns().map(heading => max(heading.char_count(), number_width)) }
+}
+
+fn Widths.line(self, name: Str, fields: [Text]) -> Text {
+  var line = name.pad_end(@name)
+  for column, field in fields { line.add("  {field.pad_start(@columns[column])}") }
+  line + "\n"
+}
+
+fn Widths.dashes(self) -> Text {
+  @line("-".repeat(@name), @columns.map(width => "-".repeat(width)))
+}
+
+fn cell_text(cell: Count?) -> Text {
+  if cell is some(count) { "{count}" } else { "*" }
+}
+
+pub fn table_text(public: Sheet) -> Text {
+  widths = Widths.of(public.names)
+  var text = "{public.names.title}\n"
+  text.add(widths.line(school_heading, public.names.columns()))
+  text.add(widths.dashes())
+  for row, name in public.names.rows() {
+    if row == public.names.schools.size { text.add(widths.dashes()) }
+    text.add(widths.line(name, public.cells[row].map(cell => cell_text(cell))))
+  }
+
+  text + "{legend}\n"
+}
+
+// Puts a blank line between each table's text and the next.
+pub fn document(tables: [Text]) -> Text { tables.join("\n") }
