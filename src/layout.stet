@@ -44,3 +44,6 @@ pub fn table_text(public: Sheet) -> Text {
 
 // Puts a blank line between each table's text and the next.
 pub fn document(tables: [Text]) -> Text { tables.join("\n") }
+
+// Cuts a document at its blank lines. No table has one, since no name is blank.
+pub fn split_document(text: Str) -> List<Str> { text.split_text("\n\n").list() }

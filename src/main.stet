@@ -4,7 +4,7 @@
 import cli
 import io
 import system
-import ./counts
+import ./comparison
 import ./layout
 import ./sheet { Sheet }
 import ./source
@@ -18,22 +18,28 @@ data Options {
 Options is cli.Cli { counts as "COUNTS", out as "--out TABLES" }
 
 table Stage | exit_code: u8 {
+  comparing | 1
   reading   | 2
   saving    | 3
 }
 
 data Failure { stage: Stage, message: Text }
 
-fn read_tables(file: cli.File) -> List<counts.Table> {
-  text = io.read_text(file.path()) catch e { fail Failure { stage: :reading, message: "{e}" } }
-  source.read_tables(text) catch e {
-    fail Failure { stage: :reading, message: "{file.text()}: {e.message}" }
-  }
-}
-
 fn run(options: Options) {
-  tables = read_tables(options.counts)
-  text = layout.document(tables.map(each_table => layout.table_text(Sheet.of(each_table))))
+  counts_csv = io.read_text(options.counts.path()) catch e {
+    fail Failure { stage: :reading, message: "{e}" }
+  }
+
+  tables = source.read_tables(counts_csv) catch e {
+    fail Failure { stage: :reading, message: "{options.counts.text()}: {e.message}" }
+  }
+
+  sheets = tables.map(counted => Sheet.of(counted))
+  text = layout.document(sheets.map(public => layout.table_text(public)))
+  _ = comparison.compare(counts_csv, sheets, text) catch e {
+    fail Failure { stage: :comparing, message: e.message }
+  }
+
   io.save(options.out.path(), text) catch e { fail Failure { stage: :saving, message: "{e}" } }
 }
 

@@ -1,5 +1,6 @@
 // These tests run the real main on a simulated machine.
 import server/scenarios { CommandResult, read_file, run_command, write_file }
+import ./legacy { Legacy }
 
 const counts_csv = """
   table,school,category,count
@@ -62,5 +63,13 @@ test "an output that can't be saved is reported" with scenarios {
   with_tool(() => {
     expect run_command("counts.csv --out no/tables.txt")
       == refused(3, `"no/tables.txt": no such file or folder`)
+  })
+}
+
+test "nothing is saved if the old writer disagrees" with scenarios {
+  Legacy.write.answer_next(published.replace("55", "56"))
+  with_tool(() => {
+    expect run_command(command) == refused(1, "Reading: the old writer has other names or numbers")
+    expect read_file("tables.txt") is none
   })
 }

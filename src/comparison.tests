@@ -1,0 +1,72 @@
+// These run the real Python, apart from the answers that `answer_next` sets.
+import csv
+import ./source
+
+const counts_csv = "table,school,category,count\nT,A,x,3\nT,A,y,40\nU,A,x,9\n"
+
+// Compares the new output for `new_csv` with the old output for `old_csv`.
+fn compare_sources(old_csv: Str, new_csv: Str) -> List<Outcome> {
+  sheets = source.read_tables(new_csv).map(counted => Sheet.of(counted))
+  compare(old_csv, sheets, layout.document(sheets.map(public => layout.table_text(public))))
+}
+
+test "more stars are counted" {
+  expect compare_sources(counts_csv, counts_csv.replace(",9", ",4"))
+    == [:same_bytes, :more_stars(4)]
+}
+
+test "a changed number, a changed name or a lost star is a mismatch" {
+  (from, to) = each((",9", ",8"), ("U,A", "U,B"), (",9", ",4"))
+  expect compare_sources(counts_csv.replace(from, to), counts_csv) fails Mismatch {
+    message: "U: the old writer has other names or numbers",
+  }
+}
+
+test "a table that's missing from either side is a mismatch" {
+  shorter = counts_csv.replace("U,A,x,9\n", "")
+  (old_csv, new_csv) = each((counts_csv, shorter), (shorter, counts_csv))
+  expect compare_sources(old_csv, new_csv) fails Mismatch {
+    message: "the old writer has another number of tables",
+  }
+}
+
+test "the same numbers in wider columns are a mismatch" {
+  wider = Legacy.write(counts_csv).replace("School", "School ").replace("\n------", "\n-------")
+  Legacy.write.answer_next(wider.replace("\nA ", "\nA  ").replace("\nTotal", "\nTotal "))
+  expect compare_sources(counts_csv, counts_csv) fails Mismatch {
+    message: "T: the old writer has other bytes",
+  }
+}
+
+test "text that doesn't say what the sheets do is a mismatch" {
+  sheets = source.read_tables(counts_csv).map(counted => Sheet.of(counted))
+  expect compare(counts_csv, sheets, Legacy.write(counts_csv.replace(",9", ",8"))) fails Mismatch {
+    message: "the old reader misreads the new tables",
+  }
+
+  expect compare(counts_csv, sheets, "T\n") fails Mismatch { message }
+    and message.contains("a table is cut short")
+}
+
+// Names that could be taken for a part of the layout, or that Python and Stet might measure, trim
+// or split differently.
+table Awkward | text: Str {
+  star        | "*"
+  dashes      | "---  ---"
+  number      | "12  34"
+  heading     | "School"
+  legend      | "* Not shown, to protect small groups."
+  quoted      | `a "b", c`
+  accents     | "E\u{301}cole 学校 𝒜"
+  hard_spaces | "\u{a0}x\u{3000}"
+  order_mark  | "\u{feff}x"
+}
+
+test "any accepted names give the old bytes" (title: Awkward, school: Awkward, category: Awkward) {
+  var out = csv.Writer.for_programs(',')
+  out.write_row(["table", "school", "category", "count"])
+  out.write_row([title.text, school.text, category.text, "999999999"])
+  out.write_row(["Next", school.text, category.text, "1"])
+  text = "\u{feff}{out.take_text()}"
+  expect compare_sources(text, text) == [:same_bytes, :same_bytes]
+}
