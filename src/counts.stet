@@ -44,3 +44,28 @@ pub fn Table.of(names: Names, counts: [List<Count>]) -> Table? {
   figures.push(totals)
   Table { names, figures }
 }
+
+// A position in a table's figures, which may be a total's.
+pub data Cell { row: Size, column: Size }
+
+pub fn Table.at(self, cell: Cell) -> Count { @figures[cell.row][cell.column] }
+
+// Whether the cell is the total of one school or one category, and so not the grand total.
+pub fn Table.is_subtotal(self, cell: Cell) -> Bool {
+  (cell.row == @names.schools.size) != (cell.column == @names.categories.size)
+}
+
+pub fn Table.is_total(self, cell: Cell) -> Bool {
+  cell.row == @names.schools.size or cell.column == @names.categories.size
+}
+
+pub fn Table.small_cells(self) -> List<Cell> {
+  var cells = List<Cell>()
+  for row, figures in @figures {
+    for column, count in figures {
+      if is_small(count) { cells.push(Cell { row, column }) }
+    }
+  }
+
+  cells
+}
