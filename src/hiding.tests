@@ -1,5 +1,6 @@
 import ./counts { Count }
 import ./helpers { table_of }
+import ./snooper
 
 fn extra_cells(rows: List<List<Count>>) -> List<(Int, Int)> {
   cells = covers(table_of(rows)).flat_map(cover => cover.extra)
@@ -35,4 +36,47 @@ test "a star that links two blocks of stars isn't safe" {
   // Every line has two stars or none. But the first two rows less the first two columns give the 4.
   rows: List<List<Count>> = [[2, 2, 4, 9], [2, 2, 9, 9], [9, 5, 2, 2], [9, 9, 2, 2]]
   expect extra_cells(rows) == [(2, 1)]
+}
+
+// Checks that no star can be worked out, and that more are added only if one could have been.
+fn check_against_snooper(rows: List<List<Count>>) {
+  source = table_of(rows)
+  grid = rows.map(row => row.map(count => Int(count)))
+  extra = extra_cells(rows)
+  expect extra.all(((r, c)) => source.figures[r][c] >= 5) and Set.of(extra).size == extra.size
+
+  known_before = snooper.known_stars(grid, (r, c) => 0 < source.figures[r][c] < 5)
+  expect extra.is_empty() == known_before.is_empty()
+  expect covers(source).all(cover => known_before.has((cover.star.row, cover.star.column)))
+  expect snooper.known_stars(grid, (r, c) => 0 < source.figures[r][c] < 5 or extra.has((r, c)))
+    == []
+}
+
+const telling_counts: List<Count> = [0, 1, 2, 4, 5]
+
+test "no star can be worked out, in any table of up to six counts" {
+  set_time_limit(120s)
+  (height, width) = each((1, 1), (1, 3), (3, 1), (2, 2), (2, 3), (3, 2))
+  kinds = telling_counts.size
+  for code in 0..kinds.pow(height * width) {
+    check_against_snooper(List.filled_by(height, r => {
+      List.filled_by(width, c => telling_counts[code / kinds.pow(r * width + c) % kinds])
+    }))
+  }
+}
+
+table Group | count: Count {
+  nobody    | 0
+  one       | 1
+  two       | 2
+  four      | 4
+  five      | 5
+  nine      | 9
+  many      | 70
+}
+
+test "no star can be worked out, in larger tables" (groups: [[Group; 4]; 4], is_square: Bool) {
+  set_time_limit(120s)
+  rows = groups.map(row => row.map(group => group.count))
+  check_against_snooper(if is_square { rows } else { copy rows[..3] })
 }
