@@ -31,3 +31,6 @@
   category may be named Total. Names are compared exactly, and each code point fills one position.
 - Other columns in the CSV file are ignored.
 - No error message quotes a count.
+- Small counts are protected in reading order. Each hides the fewest further totals, then the fewest
+  cells, then the fewest students. That needn't give the fewest stars for the table as a whole.
+- A further hidden cell has the same star as a small count, so readers aren't told which is which.

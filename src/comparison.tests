@@ -1,18 +1,18 @@
 // These run the real Python, apart from the answers that `answer_next` sets.
 import csv
+import ./protection { protect }
 import ./source
 
 const counts_csv = "table,school,category,count\nT,A,x,3\nT,A,y,40\nU,A,x,9\n"
 
 // Compares the new output for `new_csv` with the old output for `old_csv`.
 fn compare_sources(old_csv: Str, new_csv: Str) -> List<Outcome> {
-  sheets = source.read_tables(new_csv).map(counted => Sheet.of(counted))
+  sheets = source.read_tables(new_csv).map(counted => protect(counted).public)
   compare(old_csv, sheets, layout.document(sheets.map(public => layout.table_text(public))))
 }
 
 test "more stars are counted" {
-  expect compare_sources(counts_csv, counts_csv.replace(",9", ",4"))
-    == [:same_bytes, :more_stars(4)]
+  expect compare_sources(counts_csv, counts_csv) == [:more_stars(2), :same_bytes]
 }
 
 test "a changed number, a changed name or a lost star is a mismatch" {
@@ -34,12 +34,12 @@ test "the same numbers in wider columns are a mismatch" {
   wider = Legacy.write(counts_csv).replace("School", "School ").replace("\n------", "\n-------")
   Legacy.write.answer_next(wider.replace("\nA ", "\nA  ").replace("\nTotal", "\nTotal "))
   expect compare_sources(counts_csv, counts_csv) fails Mismatch {
-    message: "T: the old writer has other bytes",
+    message: "U: the old writer has other bytes",
   }
 }
 
 test "text that doesn't say what the sheets do is a mismatch" {
-  sheets = source.read_tables(counts_csv).map(counted => Sheet.of(counted))
+  sheets = source.read_tables(counts_csv).map(counted => protect(counted).public)
   expect compare(counts_csv, sheets, Legacy.write(counts_csv.replace(",9", ",8"))) fails Mismatch {
     message: "the old reader misreads the new tables",
   }

@@ -6,7 +6,7 @@ import io
 import system
 import ./comparison
 import ./layout
-import ./sheet { Sheet }
+import ./protection { protect }
 import ./source
 
 // Writes tables of student counts, with small groups hidden.
@@ -34,7 +34,7 @@ fn run(options: Options) {
     fail Failure { stage: :reading, message: "{options.counts.text()}: {e.message}" }
   }
 
-  sheets = tables.map(counted => Sheet.of(counted))
+  sheets = tables.map(counted => protect(counted).public)
   text = layout.document(sheets.map(public => layout.table_text(public)))
   _ = comparison.compare(counts_csv, sheets, text) catch e {
     fail Failure { stage: :comparing, message: e.message }

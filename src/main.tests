@@ -15,8 +15,8 @@ const published = """
   Reading
   School      Below      Meets      Total
   ------  ---------  ---------  ---------
-  Alder           *         40         43
-  Birch          12         55         67
+  Alder           *          *         43
+  Birch           *          *         67
   ------  ---------  ---------  ---------
   Total          15         95        110
   * Not shown, to protect small groups.
@@ -67,7 +67,7 @@ test "an output that can't be saved is reported" with scenarios {
 }
 
 test "nothing is saved if the old writer disagrees" with scenarios {
-  Legacy.write.answer_next(published.replace("55", "56"))
+  Legacy.write.answer_next(published.replace("67", "68"))
   with_tool(() => {
     expect run_command(command) == refused(1, "Reading: the old writer has other names or numbers")
     expect read_file("tables.txt") is none
