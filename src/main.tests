@@ -31,7 +31,26 @@ const published = """
 
   """
 
-const command = "counts.csv --out tables.txt"
+const explained = """
+  PRIVATE. This gives the hidden counts, so don't publish it.
+  SHA-256 of the tables: 9a143a0f933ea8b57e1c361276a441509fd5b04cd319cb928bd793a79a6928f8
+
+  Reading
+    Compared with the old writer: 3 more stars, and no other change.
+    Small counts:
+      Alder / Below = 3
+    Alder / Below is the only small count in its row. Hidden to protect it:
+      Alder / Meets = 40
+      Birch / Meets = 55
+      Birch / Below = 12
+
+  Maths
+    Compared with the old writer: the same bytes.
+    Nothing is hidden.
+
+  """
+
+const command = "counts.csv --out tables.txt --explanation why.txt"
 
 fn with_tool(scene: fn()) {
   scenarios.run(main, autostart: false, files: [("counts.csv", counts_csv)], scene)
@@ -41,10 +60,11 @@ fn refused(exit_code: Int, message: Str) -> CommandResult {
   CommandResult { exit_code, stderr: "school-results: {message}\n" }
 }
 
-test "the tables are saved" with scenarios {
+test "the tables and the explanation are saved" with scenarios {
   with_tool(() => {
     expect run_command(command) == CommandResult {}
     expect read_file("tables.txt") == published
+    expect read_file("why.txt") == explained
   })
 }
 
@@ -55,14 +75,17 @@ test "bad input is refused, and nothing is saved" with scenarios {
       == refused(2, "counts.csv: line 7: the count isn't a whole number from 0 to 999,999,999")
     scenarios.remove_file("counts.csv")
     expect run_command(command) == refused(2, `"counts.csv": no such file or folder`)
-    expect read_file("tables.txt") is none
+    expect read_file("tables.txt") is none and read_file("why.txt") is none
   })
 }
 
 test "an output that can't be saved is reported" with scenarios {
   with_tool(() => {
-    expect run_command("counts.csv --out no/tables.txt")
+    expect run_command("counts.csv --out no/tables.txt --explanation why.txt")
       == refused(3, `"no/tables.txt": no such file or folder`)
+    expect run_command("counts.csv --out tables.txt --explanation no/why.txt")
+      == refused(3, `"no/why.txt": no such file or folder`)
+    expect read_file("tables.txt") is none
   })
 }
 
@@ -70,6 +93,6 @@ test "nothing is saved if the old writer disagrees" with scenarios {
   Legacy.write.answer_next(published.replace("67", "68"))
   with_tool(() => {
     expect run_command(command) == refused(1, "Reading: the old writer has other names or numbers")
-    expect read_file("tables.txt") is none
+    expect read_file("tables.txt") is none and read_file("why.txt") is none
   })
 }

@@ -14,6 +14,11 @@ Reading,"Birch, Upper",Approaching,2
 Reading,"Birch, Upper",Meets or exceeds,0
 Maths,Alder,Entered,43
 END
-"$PROGRAM" safe.csv --out tables.txt
+"$PROGRAM" safe.csv --out tables.txt --explanation why.txt
 python3 "$project/legacy/old_writer.py" safe.csv > old.txt
 cmp old.txt tables.txt
+
+# Only its owner can read the explanation, even if it replaces a file that anyone could.
+chmod 644 why.txt
+"$PROGRAM" safe.csv --out tables.txt --explanation why.txt
+test "$(ls -l why.txt | cut -c1-10)" = -rw-------
