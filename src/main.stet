@@ -30,8 +30,39 @@ table Stage | exit_code: u8 {
 
 data Failure { stage: Stage, message: Text }
 
+const shared_file = "COUNTS, --out and --explanation have to be three different files"
+
+// `is_within` also compares files that don't exist yet.
+fn is_same_place(one: Path, other: Path) -> Bool {
+  io.is_same_file(one, other) or (io.is_within(one, other) and io.is_within(other, one))
+}
+
+// Otherwise the counts could be lost, or the explanation could be published as the tables.
+fn refuse_shared_files(input: Path, out: Path, private: Path) {
+  if is_same_place(input, out) or is_same_place(input, private) or is_same_place(out, private) {
+    fail Failure { stage: :reading, message: shared_file }
+  }
+}
+
+// The explanation goes first, so that there are never new tables without one.
+fn save(out: Path, published: Str, private: Path, explained: Str) {
+  io.save_private(private, explained)
+
+  // If one name is a link to the other, which was missing, that only shows now.
+  if io.is_same_file(out, private) {
+    io.save_private(private, "")
+    fail Failure { stage: :reading, message: shared_file }
+  }
+
+  io.save(out, published)
+}
+
 fn run(options: Options) {
-  counts_csv = io.read_text(options.counts.path()) catch e {
+  (input, out, private) = (options.counts.path(), options.out.path(), options.explanation.path())
+  counts_csv = {
+    refuse_shared_files(input, out, private)
+    io.read_text(input)
+  } catch io.Error(e) {
     fail Failure { stage: :reading, message: "{e}" }
   }
 
@@ -46,11 +77,8 @@ fn run(options: Options) {
     fail Failure { stage: :comparing, message: e.message }
   }
 
-  // The explanation goes first, so that there are never new tables without one.
-  {
-    io.save_private(options.explanation.path(), explanation.text(tables, outcomes, published))
-    io.save(options.out.path(), published)
-  } catch e {
+  explained = explanation.text(tables, outcomes, published)
+  save(out, published, private, explained) catch io.Error(e) {
     fail Failure { stage: :saving, message: "{e}" }
   }
 }

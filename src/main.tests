@@ -96,3 +96,30 @@ test "nothing is saved if the old writer disagrees" with scenarios {
     expect read_file("tables.txt") is none and read_file("why.txt") is none
   })
 }
+
+test "no file can have two roles" with scenarios {
+  (out, private) = each(("./counts.csv", "b"), ("a", "./counts.csv"), ("a", "a"), ("a", "./a"))
+  with_tool(() => {
+    expect run_command("counts.csv --out {out} --explanation {private}")
+      == refused(2, "COUNTS, --out and --explanation have to be three different files")
+    expect read_file("counts.csv") == counts_csv
+    expect read_file("a") is none and read_file("b") is none
+  })
+}
+
+test "whatever fails, each file is whole, and new tables have their explanation" with scenarios {
+  with_tool(() => {
+    write_file("tables.txt", "old tables")
+    write_file("why.txt", "old explanation")
+    result = simulate(() => run_command(command))
+    (tables, why) = (read_file("tables.txt"), read_file("why.txt"))
+    expect (tables == published and why == explained)
+      or (result.exit_code != 0
+        and tables == "old tables"
+        and (why == "old explanation" or why == explained))
+  })
+}
+
+test "two runs at once leave whole files" with scenarios {
+  with_tool(() => scenarios.check_concurrent(command, command))
+}

@@ -22,3 +22,16 @@ cmp old.txt tables.txt
 chmod 644 why.txt
 "$PROGRAM" safe.csv --out tables.txt --explanation why.txt
 test "$(ls -l why.txt | cut -c1-10)" = -rw-------
+
+# A link can't bring the explanation to the public name, whether or not its target exists yet.
+for names in '--out link --explanation target' '--out target --explanation link'; do
+  rm -f link target
+  ln -s target link
+  for attempt in missing present; do
+    code=0
+    "$PROGRAM" safe.csv $names 2> errors.txt || code=$?
+    test "$code" = 2
+    grep -q 'three different files' errors.txt
+    test ! -s target
+  done
+done
