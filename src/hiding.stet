@@ -35,9 +35,28 @@ data Route { cost: Cost, lines: List<Line> }
 type Planner {
   source: read Table,
   is_hidden: List<List<Bool>>,
+  // For each line, the lines that cross it at a hidden cell.
+  hidden_crossings: List<List<Line>>,
   // Lines that are on the same loop are joined. Within a group, stars lead from any line to any
   // other in either direction, so a search can stop as soon as it reaches its goal's group.
   groups: graph.UnionFind = graph.UnionFind.new(),
+}
+
+fn Planner.new(source: Table) -> Planner {
+  Planner {
+    source,
+    is_hidden: source.figures.map(row => List.filled(row.size, false)),
+    hidden_crossings: List.filled(source.figures.size + source.figures[0].size, List<Line>()),
+  }
+}
+
+// Returns false if the cell was hidden already.
+fn Planner.hide(edit self, cell: Cell) -> Bool {
+  if replace(edit @is_hidden[cell.row][cell.column], true) { return false }
+  column = @column_line(cell)
+  @hidden_crossings[cell.row].push(column)
+  @hidden_crossings[column].push(cell.row)
+  true
 }
 
 fn Planner.row_count(self) -> Size { @source.figures.size }
@@ -66,6 +85,20 @@ fn Planner.cost_through(self, cost: Cost, cell: Cell) -> Cost {
   }
 }
 
+// The lines that are worth trying after reaching `line` at this cost. If hiding one more cell can't
+// beat `best`, that's only those behind a star, which saves reading a whole column for each school.
+fn Planner.next_lines(self, line: Line, cost: Cost, best: Route?) -> List<Line> {
+  if best is some(route) and route.cost <= Cost { ..cost, cells: cost.cells + 1 } {
+    return @hidden_crossings[line]
+  }
+
+  if @is_row(line) {
+    List.filled_by(@source.figures[line].size, column => @row_count() + column)
+  } else {
+    List.filled_by(@row_count(), row => row)
+  }
+}
+
 fn lines_back_from(end: Line, start: Line, arrivals: Map<Line, Arrival>) -> List<Line> {
   var lines: List<Line> = [end], line = end
   while line != start {
@@ -82,7 +115,6 @@ fn Planner.search(edit self, star: Cell, is_up: Bool, edit best: Route?) {
   if not @can_shift(star, is_up) { return }
 
   goal = @groups.find(@column_line(star))
-  line_count = @row_count() + @source.figures[0].size
   var arrivals = Map<Line, Arrival>(), queue = Heap<(Cost, Line)>()
   arrivals[star.row] = Arrival { cost: Cost {}, previous: star.row }
   queue.push((Cost {}, star.row), (a, b) => a < b)
@@ -92,11 +124,10 @@ fn Planner.search(edit self, star: Cell, is_up: Bool, edit best: Route?) {
     if arrivals.get(line) is some(known) and known.cost < cost { continue }
 
     // Each cell undoes the shift of the one before, so the shifts alternate with the lines.
-    is_row = @is_row(line)
-    (first, end) = if is_row { (@row_count(), line_count) } else { (0, @row_count()) }
-    for next in first..end {
+    shifts_up = is_up != @is_row(line)
+    for next in @next_lines(line, cost, best) {
       cell = @crossing(line, next)
-      if cell == star or not @can_shift(cell, is_up != is_row) { continue }
+      if cell == star or not @can_shift(cell, shifts_up) { continue }
 
       next_cost = @cost_through(cost, cell)
       if best is some(route) and route.cost <= next_cost { continue }
@@ -125,7 +156,7 @@ fn Planner.protect(edit self, star: Cell) -> List<Cell> {
     (from, to) = (route.lines[step], route.lines[step - 1])
     _ = @groups.union(from, to)
     cell = @crossing(from, to)
-    if not replace(edit @is_hidden[cell.row][cell.column], true) { extra.push(cell) }
+    if @hide(cell) { extra.push(cell) }
   }
 
   extra
@@ -133,9 +164,11 @@ fn Planner.protect(edit self, star: Cell) -> List<Cell> {
 
 // Returns what has to be hidden besides the small counts, which is nothing if they're all safe.
 pub fn covers(source: Table) -> List<Cover> {
-  is_hidden = source.figures.map(row => row.map(count => counts.is_small(count)))
-  var planner = Planner { source, is_hidden }, found = List<Cover>()
-  for star in source.small_cells() {
+  small = source.small_cells()
+  var planner = Planner.new(source), found = List<Cover>()
+  for star in small { _ = planner.hide(star) }
+
+  for star in small {
     extra = planner.protect(star)
     if not extra.is_empty() { found.push(Cover { star, extra }) }
   }
