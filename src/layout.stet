@@ -1,6 +1,6 @@
 // The fixed text layout, byte for byte as legacy/old_writer.py writes it. Only names set the
 // widths.
-import ./counts { Count }
+import ./counts { Cell, Count, Table }
 import ./sheet { Sheet }
 
 const number_width = 9
@@ -26,6 +26,9 @@ fn Widths.dashes(self) -> Text {
 }
 
 fn cell_text(cell: Count?) -> Text {
+  claim result.to_int() == cell.map(count => Int(count))
+  claim result.size <= number_width
+
   if cell is some(count) { "{count}" } else { "*" }
 }
 
@@ -40,6 +43,23 @@ pub fn table_text(public: Sheet) -> Text {
   }
 
   text + "{legend}\n"
+}
+
+// Nothing in a table's text, padding included, depends on the size of a hidden number. Two tables
+// that differ only behind their stars are written with the same bytes.
+pub proof fn hidden_numbers_leave_no_trace(one: Table, other: Table, extra: Set<Cell>) {
+  require one.names == other.names
+  require every row, figures in one.figures {
+    every column, count in figures {
+      count == other.figures[row][column]
+        or extra.has(Cell { row, column })
+        or (1 <= count <= 4 and 1 <= other.figures[row][column] <= 4)
+    }
+  }
+
+  claim if Sheet.of(one, extra) is some(a) and Sheet.of(other, extra) is some(b) {
+    table_text(a) == table_text(b)
+  }
 }
 
 // Puts a blank line between each table's text and the next.

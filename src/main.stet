@@ -11,6 +11,13 @@ import ./layout
 import ./protection { protect }
 import ./source
 
+// The public file only ever gets text that has passed the comparison with the old writer.
+claim before io.save(_, saved, _) { comparison.compare(new_text: saved) returned _ }
+
+// It's saved only once the explanation is, and nothing else writes a file.
+claim before io.save(_, _, _) { io.save_private returned _ }
+claim never uses files except [files.read, io.save, io.save_private]
+
 // Writes tables of student counts, with small groups hidden.
 data Options {
   counts: cli.File,       // a CSV file with the columns table, school, category and count
