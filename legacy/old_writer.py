@@ -18,7 +18,8 @@ LEGEND = "* Not shown, to protect small groups."
 def read_counts(source):
     """Returns each table's title, with its counts by (school, category)."""
     tables = {}
-    for row in csv.DictReader(io.StringIO(source.lstrip("\ufeff"), newline="")):
+    lines = io.StringIO(source.lstrip("\ufeff\r\n"), newline="")
+    for row in csv.DictReader(lines):
         tables.setdefault(row["table"], {})[row["school"], row["category"]] = int(row["count"])
     return tables
 

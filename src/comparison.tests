@@ -48,6 +48,11 @@ test "text that doesn't say what the sheets do is a mismatch" {
     and message.contains("a table is cut short")
 }
 
+test "both writers skip blank lines, even before the header" {
+  text = each("\n", "\u{feff}\r\n") + counts_csv.replace("\n", "\r\n\r\n")
+  expect compare_sources(text, text) == [:more_stars(2), :same_bytes]
+}
+
 // Names that could be taken for a part of the layout, or that Python and Stet might measure, trim
 // or split differently.
 table Awkward | text: Str {
