@@ -14,8 +14,26 @@ import ./source
 // The public file only ever gets text that has passed the comparison with the old writer.
 claim before io.save(_, saved, _) { comparison.compare(new_text: saved) returned _ }
 
-// It's saved only once the explanation is, and nothing else writes a file.
-claim before io.save(_, _, _) { io.save_private returned _ }
+// That text is saved at --out, and only once its own explanation has been saved.
+claim before io.save(path, _, _) {
+  any cli.read<Options>(_, _, _, _, _) returned options { path == options.out.path() }
+}
+
+claim before io.save(_, saved, _) {
+  any explanation.text(_, _, published) returned explained {
+    published.bytes == saved and any io.save_private(_, kept) returned _ { kept == explained.bytes }
+  }
+}
+
+// The explanation is saved at --explanation, and only once that's been found not to be --out.
+claim before io.save_private(path, saved) {
+  any cli.read<Options>(_, _, _, _, _) returned options {
+    path == options.explanation.path()
+      and (saved.is_empty() or refuse_linked_outputs(options.out.path(), path) returned _)
+  }
+}
+
+// Nothing else writes a file.
 claim never uses files except [files.read, io.save, io.save_private]
 
 // Writes tables of student counts, with small groups hidden.
@@ -51,20 +69,29 @@ fn refuse_shared_files(input: Path, out: Path, private: Path) {
   }
 }
 
-// The explanation goes first, so that there are never new tables without one.
-fn save(out: Path, published: Str, private: Path, explained: Str) {
-  io.save_private(private, explained)
-
-  // If one name is a link to the other, which was missing, that only shows now.
-  if io.is_same_file(out, private) {
-    io.save_private(private, "")
-    fail Failure { stage: :reading, message: shared_file }
+// If one name is a link to the other, which is missing, that only shows once the file is there. So
+// it's made empty first, and a failure at any point leaves nothing private under the public name.
+fn refuse_linked_outputs(out: Path, private: Path) {
+  claim before io.is_same_file(_, _) {
+    io.stat(private) returned some(_) or io.save_private(private, _) returned _
   }
 
+  claim if succeeds { io.is_same_file(out, private) returned false }
+
+  if io.stat(private) is none { io.save_private(private, "") }
+  if io.is_same_file(out, private) { fail Failure { stage: :reading, message: shared_file } }
+}
+
+// The explanation goes first, so that there are never new tables without one.
+fn save(out: Path, published: Str, private: Path, explained: Str) {
+  refuse_linked_outputs(out, private)
+  io.save_private(private, explained)
   io.save(out, published)
 }
 
 fn run(options: Options) {
+  claim if succeeds { io.save returned _ }
+
   (input, out, private) = (options.counts.path(), options.out.path(), options.explanation.path())
   counts_csv = {
     refuse_shared_files(input, out, private)

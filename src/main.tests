@@ -1,4 +1,5 @@
 // These tests run the real main on a simulated machine.
+import file_details
 import server/scenarios { CommandResult, read_file, run_command, write_file }
 import ./legacy { Legacy }
 
@@ -122,4 +123,19 @@ test "whatever fails, each file is whole, and new tables have their explanation"
 
 test "two runs at once leave whole files" with scenarios {
   with_tool(() => scenarios.check_concurrent(command, command))
+}
+
+test "whatever fails, a link never brings the explanation to the public name" with scenarios {
+  (link, target) = each(("why.txt", "tables.txt"), ("tables.txt", "why.txt"))
+  with_tool(() => {
+    scenarios.main_host().edit_disk(disk => {
+      with Fs, Disk, FileInfo, FileControl = edit disk {
+        file_details.make_symlink(system.any_path(target), "./{link}")
+      }
+    })
+
+    result = simulate(() => run_command(command))
+    expect result.exit_code != 0
+    expect (read_file("tables.txt") else "") == ""
+  })
 }
