@@ -19,12 +19,22 @@ pub fn Names.columns(self) -> List<Text> { @categories + [total_name] }
 pub type Table { pub readonly names: Names, pub readonly figures: List<List<Count>> }
   claim @figures.size == @names.schools.size + 1
   claim every row in @figures { row.size == @names.categories.size + 1 }
+  claim adds_up(@figures, @names.schools.size, @names.categories.size)
+
+// Whether these figures have that many schools and categories, and every total is right.
+pub spec fn adds_up(figures: [List<Int>], schools: Size, categories: Size) -> Bool {
+  figures.size == schools + 1
+    and (every row in figures { row.size == categories + 1 })
+    and (every row in figures { row[categories] == row[..categories].sum() })
+    and every c in 0..=categories { figures[schools][c] == figures[..schools].sum(row => row[c]) }
+}
 
 // Adds the totals to `counts`, which has a row for each school. Returns none if they're too large.
 pub fn Table.of(names: Names, counts: [List<Count>]) -> Table? {
   require counts.size == names.schools.size
   require every row in counts { row.size == names.categories.size }
 
+  claim (result is none) == (counts.sum(row => row.sum()) > 999_999_999)
   claim if result is some(made) {
     made.names == names
       and (every r, row in counts { made.figures[r] == row + [row.sum()] })
@@ -33,16 +43,55 @@ pub fn Table.of(names: Names, counts: [List<Count>]) -> Table? {
       }
   }
 
+  spec students = counts.sum(row => row.sum())
+  prove every row in counts { 0 <= row.sum() <= students }
+
   var figures = List<List<Count>>()
   for row in counts { figures.push(row + [try Count.of(row.sum())]) }
+
+  prove every r, row in counts { figures[r] == row + [row.sum()] }
+  prove figures.sum(row => row[names.categories.size]) == students
+  prove every row in figures {
+    every count in row { count <= row[names.categories.size] }
+  }
+
+  prove every c in 0..=names.categories.size { 0 <= figures.sum(row => row[c]) <= students } by {
+    sum_le(figures, row => row[c], row => row[names.categories.size])
+  }
 
   var totals = List<Count>()
   for column in 0..names.categories.size + 1 {
     totals.push(try Count.of(figures.sum(row => row[column])))
   }
 
+  prove every c, total in totals { total == figures.sum(row => row[c]) }
+  proof columns_add_up(figures, totals, names.categories.size)
   figures.push(totals)
   Table { names, figures }
+}
+
+// The grand total is found as the sum of the rows' totals, and is the sum of the columns' too.
+proof fn columns_add_up(rows: [List<Int>], totals: [Int], width: Size) {
+  require totals.size == width + 1
+  require every row in rows { row.size == width + 1 and row[width] == row[..width].sum() }
+  require every c, total in totals { total == rows.sum(row => row[c]) }
+
+  claim totals[width] == totals[..width].sum()
+
+  columns = range_list(0, width)
+  prove every row in rows {
+    (row.get(width) else 0) == columns.sum(c => row.get(c) else 0)
+  }
+
+  prove every c in 0..=width { totals[c] == rows.sum(row => row.get(c) else 0) }
+  sum_by_rows_or_columns(
+    rows,
+    columns,
+    (row, c) => row.get(c) else 0,
+    row => row.get(width) else 0,
+    c => totals.get(c) else 0,
+  )
+  prove totals[..width].sum() == columns.sum(c => totals.get(c) else 0)
 }
 
 // A position in a table's figures, which may be a total's.
@@ -59,10 +108,30 @@ pub fn Table.is_total(self, cell: Cell) -> Bool {
   cell.row == @names.schools.size or cell.column == @names.categories.size
 }
 
+pub spec fn Table.has(self, cell: Cell) -> Bool {
+  cell.row <= @names.schools.size and cell.column <= @names.categories.size
+}
+
+pub spec fn Table.is_small_at(self, cell: Cell) -> Bool {
+  @has(cell) and 1 <= @figures[cell.row][cell.column] <= 4
+}
+
 pub fn Table.small_cells(self) -> List<Cell> {
+  claim every cell: Cell { result.count_of(cell) == Int(@is_small_at(cell)) }
+
   var cells = List<Cell>()
   for row, figures in @figures {
+    invariant every cell: Cell {
+      cells.count_of(cell) == Int(cell.row < row and @is_small_at(cell))
+    }
+
     for column, count in figures {
+      invariant every cell: Cell {
+        cells.count_of(cell) == Int(
+          (cell.row < row or cell.row == row and cell.column < column) and @is_small_at(cell)
+        )
+      }
+
       if is_small(count) { cells.push(Cell { row, column }) }
     }
   }
