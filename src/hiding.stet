@@ -19,6 +19,10 @@ import ./counts { Cell, Table }
 // The cells in `extra` are hidden because the small count at `star` would be given away otherwise.
 pub data Cover { star: Cell, extra: List<Cell> }
 
+// `falling` lets the plan be checked. Every star is on a loop in which these go down and the rest
+// go up.
+pub data Plan { covers: List<Cover>, falling: Set<Cell> }
+
 // What a path would newly hide. The fields are compared in order, so totals are the last resort.
 data Cost { totals: Int = 0, cells: Int = 0, students: Int = 0 }
 
@@ -30,7 +34,8 @@ type Line = Size
 // The cheapest known way to a line.
 data Arrival { cost: Cost, previous: Line }
 
-data Route { cost: Cost, lines: List<Line> }
+// `is_up` is the way in which the star shifts the balance.
+data Route { cost: Cost, lines: List<Line>, is_up: Bool }
 
 type Planner {
   source: read Table,
@@ -40,6 +45,7 @@ type Planner {
   // Lines that are on the same loop are joined. Within a group, stars lead from any line to any
   // other in either direction, so a search can stop as soon as it reaches its goal's group.
   groups: graph.UnionFind = graph.UnionFind.new(),
+  falling: Set<Cell> = Set(),
 }
 
 fn Planner.new(source: Table) -> Planner {
@@ -69,11 +75,12 @@ fn Planner.crossing(self, one: Line, other: Line) -> Cell {
   Cell { row: min(one, other), column: max(one, other) - @row_count() }
 }
 
-// Whether a loop can go through this cell and shift its lines' balance up, or else down. A line's
-// balance is its counts less its total, so a subtotal has to move the opposite way.
+// A line's balance is its counts less its total, so a subtotal has to move the opposite way.
+fn Planner.rises(self, cell: Cell, is_up: Bool) -> Bool { is_up != @source.is_subtotal(cell) }
+
+// Whether a loop can go through this cell and shift its lines' balance up, or else down.
 fn Planner.can_shift(self, cell: Cell, is_up: Bool) -> Bool {
-  rises = is_up != @source.is_subtotal(cell)
-  @source.at(cell) >= if rises { 1 } else { 2 }
+  @source.at(cell) >= if @rises(cell, is_up) { 1 } else { 2 }
 }
 
 fn Planner.cost_through(self, cost: Cost, cell: Cell) -> Cost {
@@ -135,10 +142,23 @@ fn Planner.search(edit self, star: Cell, is_up: Bool, edit best: Route?) {
 
       arrivals[next] = Arrival { cost: next_cost, previous: line }
       if @groups.find(next) == goal {
-        best = Route { cost: next_cost, lines: lines_back_from(next, star.row, arrivals) }
+        best = Route { cost: next_cost, lines: lines_back_from(next, star.row, arrivals), is_up }
       } else {
         queue.push((next_cost, next), (a, b) => a < b)
       }
+    }
+  }
+}
+
+// Notes which of a new loop's cells go down, before its groups are joined. Those inside a group
+// keep their directions, which already lead from any of its lines to any other.
+fn Planner.note_falling(edit self, star: Cell, route: Route) {
+  if not @rises(star, route.is_up) { @falling.add(star) }
+  for step in 1..route.lines.size {
+    (from, to) = (route.lines[step], route.lines[step - 1])
+    cell = @crossing(from, to)
+    if @groups.find(from) != @groups.find(to) and not @rises(cell, route.is_up != @is_row(from)) {
+      @falling.add(cell)
     }
   }
 }
@@ -150,6 +170,7 @@ fn Planner.protect(edit self, star: Cell) -> List<Cell> {
   var best: Route? = none
   for is_up in [true, false] { @search(star, is_up, edit best) }
   route = best else panic("a count can always go up along with its totals")
+  @note_falling(star, route)
 
   var extra = List<Cell>()
   for step in reverse 1..route.lines.size {
@@ -163,15 +184,15 @@ fn Planner.protect(edit self, star: Cell) -> List<Cell> {
 }
 
 // Returns what has to be hidden besides the small counts, which is nothing if they're all safe.
-pub fn covers(source: Table) -> List<Cover> {
+pub fn plan(source: Table) -> Plan {
   small = source.small_cells()
-  var planner = Planner.new(source), found = List<Cover>()
+  var planner = Planner.new(source), covers = List<Cover>()
   for star in small { _ = planner.hide(star) }
 
   for star in small {
     extra = planner.protect(star)
-    if not extra.is_empty() { found.push(Cover { star, extra }) }
+    if not extra.is_empty() { covers.push(Cover { star, extra }) }
   }
 
-  found
+  Plan { covers, falling: planner.falling }
 }

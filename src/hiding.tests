@@ -1,9 +1,10 @@
 import ./counts { Count }
 import ./helpers { table_of }
+import ./protection { protect }
 import ./snooper
 
 fn extra_cells(rows: List<List<Count>>) -> List<(Int, Int)> {
-  cells = covers(table_of(rows)).flat_map(cover => cover.extra)
+  cells = protect(table_of(rows)).covers.flat_map(cover => cover.extra)
   cells.map(cell => (Int(cell.row), Int(cell.column))).sorted()
 }
 
@@ -47,7 +48,7 @@ fn check_against_snooper(rows: List<List<Count>>) {
 
   known_before = snooper.known_stars(grid, (r, c) => 0 < source.figures[r][c] < 5)
   expect extra.is_empty() == known_before.is_empty()
-  expect covers(source).all(cover => known_before.has((cover.star.row, cover.star.column)))
+  expect plan(source).covers.all(cover => known_before.has((cover.star.row, cover.star.column)))
   expect snooper.known_stars(grid, (r, c) => 0 < source.figures[r][c] < 5 or extra.has((r, c)))
     == []
 }

@@ -1,21 +1,33 @@
-// Joins the search for cells to hide to the check of what it found.
+// Joins the search for cells to hide to the checks of what it found.
 import ./counts { Table }
-import ./hiding { Cover }
+import ./guessing
+import ./hiding { Cover, Plan }
 import ./sheet { Sheet }
 
 // Only `public` may be published.
-pub data Protected { source: Table, covers: List<Cover>, public: Sheet }
+pub type Protected {
+  pub readonly source: Table,
+  pub readonly covers: List<Cover>,
+  pub readonly public: Sheet,
+}
+  // Every visible number equals the source's.
+  claim @public.names == @source.names and guessing.shows(@public.cells, @source)
+  // No zero is hidden, and no star can be worked out.
+  claim guessing.is_safe(@source, @public.cells)
+
+type Flaw = lone_star | unsafe_star
 
 pub fn protect(source: Table) -> Protected {
-  claim result.source == source and result.public.names == source.names
-  claim every r, row in result.public.cells {
-    every c, cell in row {
-      if cell is some(count) { count == source.figures[r][c] }
-    }
-  }
+  claim result.source == source
 
-  covers = hiding.covers(source)
-  public = Sheet.of(source, Set.of(covers.flat_map(cover => cover.extra)))
-    else panic("every star is on a loop, so none is alone in its row or column")
-  Protected { source, covers, public }
+  checked(source, hiding.plan(source)) catch flaw {
+    panic("the search chose cells that fail a check: {flaw}")
+  }
+}
+
+fn checked(source: Table, plan: Plan) -> Protected {
+  extra = plan.covers.flat_map(cover => cover.extra)
+  public = Sheet.of(source, Set.of(extra)) else fail Flaw.lone_star
+  if not guessing.check_safe(source, public.cells, plan.falling) { fail Flaw.unsafe_star }
+  Protected { source, covers: plan.covers, public }
 }
