@@ -108,7 +108,7 @@ pub fn Table.is_total(self, cell: Cell) -> Bool {
   cell.row == @names.schools.size or cell.column == @names.categories.size
 }
 
-pub spec fn Table.has(self, cell: Cell) -> Bool {
+pub fn Table.has(self, cell: Cell) -> Bool {
   cell.row <= @names.schools.size and cell.column <= @names.categories.size
 }
 

@@ -50,6 +50,14 @@ pub spec fn is_safe(source: Table, cells: [List<Count?>]) -> Bool {
   }
 }
 
+// The cells as the old writer shows them.
+pub spec fn small_starred(source: Table) -> List<List<Count?>> {
+  source.figures.map(row => row.map(count => if 1 <= count <= 4 { none } else { some(count) }))
+}
+
+// Whether a star could be worked out if only the small counts were hidden.
+pub spec fn needs_more_stars(source: Table) -> Bool { not is_safe(source, small_starred(source)) }
+
 // A subtotal has to move the opposite way to the others in a loop.
 fn ways_for(source: Table, cell: Cell, can_rise: Bool, can_fall: Bool) -> Ways {
   if source.is_subtotal(cell) {
@@ -108,4 +116,28 @@ fn hides_a_zero(source: Table, cells: [List<Count?>]) -> Bool {
   }
 
   false
+}
+
+// Checks that this small count could be worked out if only the small counts were hidden.
+pub fn check_given_away(source: Table, star: Cell) -> Bool {
+  require source.has(star)
+
+  claim if result { needs_more_stars(source) }
+
+  (height, width) = (source.figures.size, source.names.categories.size + 1)
+  ways = List.filled_by(height, row => List.filled_by(width, column => {
+    cell = Cell { row, column }
+    is_star = counts.is_small(source.at(cell))
+    ways_for(source, cell, can_rise: is_star, can_fall: is_star and source.at(cell) >= 2)
+  }))
+
+  grid = Grid { height, width, ways }
+  if not counts.is_small(source.at(star)) or not grid.is_on_no_loop(star.row, star.column) {
+    return false
+  }
+
+  prove allows_every_move(grid, source)
+  proof no_loop_leaves_no_doubt(grid, source, star.row, star.column)
+  prove cell_at(small_starred(source), star.row, star.column) is none
+  true
 }

@@ -92,6 +92,29 @@ pub fn Grid.is_all_loops(self) -> Bool {
   true
 }
 
+// Whether no flow can go round through this cell, since the other cells give it no way back.
+pub fn Grid.is_on_no_loop(self, row: Size, column: Size) -> Bool {
+  require row < @height, column < @width
+
+  claim if result {
+    every flow: Flow {
+      if @allows(flow) and @balances(flow) { flow.at(row, column) == 0 }
+    }
+  }
+
+  var ways = copy @ways
+  ways[row][column] = Ways { to_column: false, to_row: false }
+  others = Grid { height: @height, width: @width, ways }
+  prove differs_only_at(self, others, row, column)
+
+  after_column = others.reached(:column(column), :ahead)
+  after_row = others.reached(:row(row), :ahead)
+  proof closed_lines_stop_flow(self, others, row, column, after_column)
+  proof closed_lines_stop_flow(self, others, row, column, after_row)
+  not (@ways[row][column].to_column and after_column.has(:row(row)))
+    and not (@ways[row][column].to_row and after_row.has(:column(column)))
+}
+
 type Line = row(Size) | column(Size)
 
 // A search follows the open ways, or else goes against them.

@@ -14,8 +14,11 @@ pub type Protected {
   claim @public.names == @source.names and guessing.shows(@public.cells, @source)
   // No zero is hidden, and no star can be worked out.
   claim guessing.is_safe(@source, @public.cells)
+  // Further cells are hidden if a small count could be worked out, and only then.
+  claim @covers.is_empty() == not guessing.needs_more_stars(@source)
+  claim if @covers.is_empty() { @public.cells == guessing.small_starred(@source) }
 
-type Flaw = lone_star | unsafe_star
+type Flaw = lone_star | unsafe_star | needless_star
 
 pub fn protect(source: Table) -> Protected {
   claim result.source == source
@@ -26,8 +29,15 @@ pub fn protect(source: Table) -> Protected {
 }
 
 fn checked(source: Table, plan: Plan) -> Protected {
+  claim if succeeds { result.source == source }
+
   extra = plan.covers.flat_map(cover => cover.extra)
   public = Sheet.of(source, Set.of(extra)) else fail Flaw.lone_star
   if not guessing.check_safe(source, public.cells, plan.falling) { fail Flaw.unsafe_star }
+  if plan.covers.first() is some(cover) and not guessing.check_given_away(source, cover.star) {
+    fail Flaw.needless_star
+  }
+
+  prove if plan.covers.is_empty() { public.cells == guessing.small_starred(source) }
   Protected { source, covers: plan.covers, public }
 }

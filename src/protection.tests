@@ -6,7 +6,7 @@ fn cells_at(positions: [(Size, Size)]) -> List<Cell> {
   positions.map(((row, column)) => Cell { row, column })
 }
 
-// Each table here has a small count in its first cell.
+// The `extra` cells are said to protect the first one.
 fn plan_of(extra: [(Size, Size)], falling: [(Size, Size)]) -> Plan {
   cover = Cover { star: Cell { row: 0, column: 0 }, extra: cells_at(extra) }
   Plan { covers: if extra.is_empty() { [] } else { [cover] }, falling: Set.of(cells_at(falling)) }
@@ -39,4 +39,13 @@ test "stars that come in pairs but can be solved are refused, whichever are said
 test "a hidden zero is refused" {
   source = table_of([[3, 40], [12, 0]])
   expect checked(source, plan_of([(0, 1), (1, 0), (1, 1)], [(0, 1), (1, 0)])) fails :unsafe_star
+}
+
+test "more stars are refused in a table that needs none" {
+  rectangle = plan_of([(0, 0), (0, 1), (1, 0), (1, 1)], [(0, 1), (1, 0)])
+  expect checked(table_of([[30, 40], [12, 55]]), rectangle) fails :needless_star
+
+  safe = table_of([[2, 3, 9], [3, 4, 9]])
+  expect checked(safe, plan_of([], [(0, 1), (1, 0)])) succeeds
+  expect checked(safe, plan_of([(0, 2), (1, 2)], [(0, 1), (1, 0), (1, 2)])) fails :needless_star
 }

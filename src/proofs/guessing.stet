@@ -111,13 +111,13 @@ spec fn moved(grid: Grid, source: Table, flow: Flow) -> Guess {
   Guess {
     figures: range_list(0, grid.height).map(
       r => range_list(0, grid.width)
-        .map(c => figure_at(source, r, c) + signed(grid, r, c, flow.at(r, c)))
+        .map(c => figure_at(source.figures, r, c) + signed(grid, r, c, flow.at(r, c)))
     ),
   }
 }
 
-spec fn figure_at(source: Table, r: Int, c: Int) -> Int {
-  if source.figures.get(r) is some(row) { row.get(c) else 0 } else { 0 }
+spec fn figure_at(figures: [List<Int>], r: Int, c: Int) -> Int {
+  if figures.get(r) is some(row) { row.get(c) else 0 } else { 0 }
 }
 
 proof fn loop_leaves_doubt(grid: Grid, source: Table, cells: [List<Count?>], r: Int, c: Int) {
@@ -135,5 +135,62 @@ proof fn loop_leaves_doubt(grid: Grid, source: Table, cells: [List<Count?>], r: 
     balances_if_adds_up(grid, source, guess, flow)
     prove guess.fits(source, cells)
     prove guess.figures[r][c] != source.figures[r][c]
+  }
+}
+
+// Whether each small count can go up, and down too unless it's 1.
+spec fn allows_every_move(grid: Grid, source: Table) -> Bool {
+  has_same_size(grid, source) and every r in 0..grid.height {
+    every c in 0..grid.width {
+      if 1 <= source.figures[r][c] <= 4 {
+        can_rise(grid, r, c) and (source.figures[r][c] == 1 or can_fall(grid, r, c))
+      }
+    }
+  }
+}
+
+spec fn difference(grid: Grid, source: Table, guess: Guess) -> Flow {
+  opaque
+
+  require has_same_size(grid, source), guess.figures.size == grid.height
+  require every row in guess.figures { row.size == grid.width }
+
+  claim is_difference(grid, source, guess, result)
+
+  Flow {
+    amounts: range_list(0, grid.height).map(
+      r => range_list(0, grid.width).map(
+        c => signed(grid, r, c, figure_at(guess.figures, r, c) - figure_at(source.figures, r, c))
+      )
+    ),
+  }
+}
+
+proof fn no_loop_leaves_no_doubt(grid: Grid, source: Table, row: Int, column: Int) {
+  require allows_every_move(grid, source), 0 <= row < grid.height, 0 <= column < grid.width
+  require every flow: Flow {
+    if grid.allows(flow) and grid.balances(flow) { flow.at(row, column) == 0 }
+  }
+
+  claim not is_in_doubt(source, small_starred(source), row, column)
+
+  prove every guess: Guess {
+    if guess.fits(source, small_starred(source)) {
+      guess.figures[row][column] == source.figures[row][column]
+    }
+  } by {
+    flow = difference(grid, source, guess)
+    balances_if_adds_up(grid, source, guess, flow)
+    prove every r in 0..grid.height {
+      every c in 0..grid.width {
+        if 1 <= source.figures[r][c] <= 4 {
+          guess.figures[r][c] >= 1
+        } else {
+          guess.figures[r][c] == source.figures[r][c]
+        }
+      }
+    }
+
+    prove grid.allows(flow)
   }
 }

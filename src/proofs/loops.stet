@@ -212,3 +212,117 @@ proof fn way_back_makes_loop(grid: Grid, row: Size, column: Size) {
     prove grid.balances(grid.flow_along(round)) and grid.flow_along(round).at(row, column) != 0
   }
 }
+
+// From a closed set of lines to no flow. As much leaves the set as enters it, and nothing can leave
+// it but through the one cell. So nothing can enter it through that cell.
+
+spec fn differs_only_at(grid: Grid, others: Grid, row: Int, column: Int) -> Bool {
+  others.height == grid.height
+    and others.width == grid.width
+    and 0 <= row < grid.height
+    and 0 <= column < grid.width
+    and every r in 0..grid.height {
+      every c in 0..grid.width {
+        (r == row and c == column) or others.ways[r][c] == grid.ways[r][c]
+      }
+    }
+}
+
+spec fn has_row(lines: Set<Line>, r: Int) -> Bool { Size.of(r) is some(n) and lines.has(:row(n)) }
+
+spec fn has_column(lines: Set<Line>, c: Int) -> Bool {
+  Size.of(c) is some(n) and lines.has(:column(n))
+}
+
+spec fn from_rows(flow: Flow, lines: Set<Line>, r: Int, c: Int) -> Int {
+  if has_row(lines, r) { flow.at(r, c) } else { 0 }
+}
+
+spec fn into_columns(flow: Flow, lines: Set<Line>, r: Int, c: Int) -> Int {
+  if has_column(lines, c) { flow.at(r, c) } else { 0 }
+}
+
+spec fn leaving(flow: Flow, lines: Set<Line>, r: Int, c: Int) -> Int {
+  from_rows(flow, lines, r, c) - into_columns(flow, lines, r, c)
+}
+
+spec fn Grid.leaving_in_row(self, flow: Flow, lines: Set<Line>, r: Int) -> Int {
+  range_list(0, @width).sum(c => leaving(flow, lines, r, c))
+}
+
+proof fn nothing_leaves_in_all(grid: Grid, flow: Flow, lines: Set<Line>) {
+  require grid.balances(flow)
+
+  claim range_list(0, grid.height).sum(r => grid.leaving_in_row(flow, lines, r)) == 0
+
+  (rows, columns) = (range_list(0, grid.height), range_list(0, grid.width))
+  prove every r in rows { columns.sum(c => from_rows(flow, lines, r, c)) == 0 } by {
+    sum_scaled(
+      columns,
+      Int(has_row(lines, r)),
+      c => flow.at(r, c),
+      c => from_rows(flow, lines, r, c),
+    )
+  }
+
+  prove every c in columns { rows.sum(r => into_columns(flow, lines, r, c)) == 0 } by {
+    sum_scaled(
+      rows,
+      Int(has_column(lines, c)),
+      r => flow.at(r, c),
+      r => into_columns(flow, lines, r, c),
+    )
+  }
+
+  prove every r in rows {
+    -grid.leaving_in_row(flow, lines, r) == columns.sum(c => into_columns(flow, lines, r, c))
+  }
+
+  sum_by_rows_or_columns(
+    rows,
+    columns,
+    (r, c) => into_columns(flow, lines, r, c),
+    r => -grid.leaving_in_row(flow, lines, r),
+    _ => 0,
+  )
+}
+
+proof fn closed_lines_stop_flow(
+  grid: Grid,
+  others: Grid,
+  row: Size,
+  column: Size,
+  lines: Set<Line>,
+) {
+  require differs_only_at(grid, others, row, column), others.is_closed(lines, :ahead)
+
+  claim every flow: Flow {
+    if grid.allows(flow) and grid.balances(flow) { leaving(flow, lines, row, column) >= 0 }
+  } by {
+    (rows, columns) = (range_list(0, grid.height), range_list(0, grid.width))
+    prove every r in 0..grid.height {
+      every c in 0..grid.width {
+        if r != row or c != column { leaving(flow, lines, r, c) <= 0 }
+      }
+    } by {
+      prove others.is_next(:row(r), :column(c), :ahead) == grid.ways[r][c].to_column
+      prove others.is_next(:column(c), :row(r), :ahead) == grid.ways[r][c].to_row
+    }
+
+    prove every r in 0..grid.height {
+      if r != row { grid.leaving_in_row(flow, lines, r) <= 0 }
+    }
+
+    sum_is_at_most_term(grid.width, column, c => leaving(flow, lines, row, c))
+    sum_is_at_most_term(grid.height, row, r => grid.leaving_in_row(flow, lines, r))
+    nothing_leaves_in_all(grid, flow, lines)
+  }
+}
+
+proof fn sum_is_at_most_term(size: Int, at: Int, term: fn(Int) -> Int) {
+  require 0 <= at < size, every i in 0..size { i == at or term(i) <= 0 }
+
+  claim range_list(0, size).sum(term) <= term(at)
+
+  sum_differs_at(range_list(0, size), at, term, i => if i == at { 0 } else { term(i) })
+}
