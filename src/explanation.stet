@@ -11,29 +11,54 @@ fn cell_name(source: Table, cell: Cell) -> Text {
   "{school} / {category}"
 }
 
-fn cell_lines(source: Table, cells: [Cell]) -> Text {
-  cells.map(cell => "    {cell_name(source, cell)} = {source.at(cell)}\n").join("")
-}
-
 table comparison_text(outcome: Outcome) -> Text {
   :same_bytes        => "the same bytes"
   :more_stars(added) => "{added.with_noun("more star", "more stars")}, and no other change"
 }
 
 // How the old writer's table gives away a small count.
-table leak_text(small_in_row: Int, small_in_column: Int) -> Str {
-  1 | _ => "is the only small count in its row"
-  _ | 1 => "is the only small count in its column"
-  _ | _ => "has only one value that fits the totals"
+table Leak  | text: Str {
+  by_row    | "is the only small count in its row"
+  by_column | "is the only small count in its column"
+  by_totals | "has only one value that fits the totals"
 }
 
-fn table_text(done: Protected, outcome: Outcome) -> Text {
-  source = done.source
-  var text = "{source.names.title}\n  Compared with the old writer: {comparison_text(outcome)}.\n"
+table leak(small_in_row: Int, small_in_column: Int) -> Leak {
+  1 | _ => :by_row
+  _ | 1 => :by_column
+  _ | _ => :by_totals
+}
 
+// A line about a table's stars.
+type Line = nothing_hidden | small_counts | reason(Cell, Leak) | star(Cell) | total_warning
+
+fn star_lines(cells: [Cell]) -> List<Line> {
+  claim every cell: Cell { result.count_of(:star(cell)) == cells.count_of(cell) }
+
+  cells.map(cell => Line.star(cell))
+}
+
+fn lines(done: Protected) -> List<Line> {
+  // Every star has one line, and no visible cell has any.
+  claim every cell: Cell { result.count_of(:star(cell)) == Int(done.public.hides(cell)) }
+
+  // There's a warning exactly when a total is hidden.
+  claim result.has(:total_warning) == any cell: Cell {
+    done.public.hides(cell)
+      and (cell.row == done.public.names.schools.size
+        or cell.column == done.public.names.categories.size)
+  }
+
+  source = done.source
   small = source.small_cells()
-  if small.is_empty() { return text + "  Nothing is hidden.\n" }
-  text.add("  Small counts:\n{cell_lines(source, small)}")
+  prove every cell: Cell {
+    if source.is_small_at(cell) { done.public.hides(cell) }
+  }
+
+  hidden = small + done.covers.flat_map(cover => cover.extra)
+  prove every cell: Cell { hidden.count_of(cell) == Int(done.public.hides(cell)) }
+  prove every cell: Cell { hidden.has(cell) == done.public.hides(cell) }
+  if hidden.is_empty() { return [:nothing_hidden] }
 
   var in_row = List.filled(source.figures.size, 0)
   var in_column = List.filled(source.figures[0].size, 0)
@@ -42,18 +67,42 @@ fn table_text(done: Protected, outcome: Outcome) -> Text {
     in_column[cell.column] += 1
   }
 
-  for cover in done.covers {
-    leak = leak_text(in_row[cover.star.row], in_column[cover.star.column])
-    text.add("  {cell_name(source, cover.star)} {leak}. Hidden to protect it:\n")
-    text.add(cell_lines(source, cover.extra))
+  var listed: List<Line> = [:small_counts]
+  listed.append(star_lines(small))
+  for at, cover in done.covers {
+    invariant not listed.has(:total_warning)
+    invariant every cell: Cell {
+      listed.count_of(:star(cell))
+        == small.count_of(cell) + protection.further_cells(done.covers[..at]).count_of(cell)
+    }
+
+    listed.push(:reason(cover.star, leak(in_row[cover.star.row], in_column[cover.star.column])))
+    listed.append(star_lines(cover.extra))
   }
 
-  hidden = small + done.covers.flat_map(cover => cover.extra)
-  if hidden.any(cell => source.is_total(cell)) {
-    text.add("  Warning: a total is hidden. Check that no other table gives it away.\n")
+  if hidden.any(cell => source.is_total(cell)) { listed.push(:total_warning) }
+  listed
+}
+
+fn line_text(source: Table, line: Line) -> Text {
+  // A star's line has its true count.
+  claim if line is :star(cell) {
+    result == "    {cell_name(source, cell)} = {source.figures[cell.row][cell.column]}\n"
   }
 
-  text
+  match line {
+    :nothing_hidden => "  Nothing is hidden.\n"
+    :small_counts => "  Small counts:\n"
+    :reason(star, how) => "  {cell_name(source, star)} {how.text}. Hidden to protect it:\n"
+    :star(cell) => "    {cell_name(source, cell)} = {source.at(cell)}\n"
+    :total_warning => "  Warning: a total is hidden. Check that no other table gives it away.\n"
+  }
+}
+
+fn table_text(done: Protected, outcome: Outcome) -> Text {
+  source = done.source
+  heading = "{source.names.title}\n  Compared with the old writer: {comparison_text(outcome)}.\n"
+  heading + lines(done).map(line => line_text(source, line)).join("")
 }
 
 // The checksum shows whether an explanation belongs to a given file of tables.

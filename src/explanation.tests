@@ -1,4 +1,5 @@
-import ./helpers { table_of }
+import ./helpers { Group, table_of }
+import ./layout
 import ./protection { protect }
 
 test "a hidden total comes with a warning" {
@@ -32,4 +33,39 @@ test "safe stars are listed, with no further cells" {
         S1 / c1 = 4
 
     """
+}
+
+// What the explanation has to say, going only by a table's published text and its true figures.
+fn lines_owed(published: Str, source: Table) -> List<Text> {
+  rows = published.lines().filter(line => line.starts_with("S") or line.starts_with("Total"))
+  headings = rows[0].words().list()
+  var owed = List<Text>(), hides_a_total = false
+  for r, row in rows[1..] {
+    fields = row.words().list()
+    for c in 1..fields.size {
+      if fields[c] != "*" { continue }
+      owed.push("    {fields[0]} / {headings[c]} = {source.figures[r][c - 1]}")
+      if fields[0] == "Total" or headings[c] == "Total" { hides_a_total = true }
+    }
+  }
+
+  if hides_a_total {
+    owed.push("  Warning: a total is hidden. Check that no other table gives it away.")
+  }
+
+  owed.sorted()
+}
+
+type Groups = List<[[Group; 3]; 3]> where 1 <= it.size <= 3
+
+test "the text has each published star once, with its count, and any warning" (groups: Groups) {
+  tables = groups.map(rows => protect(table_of(rows.map(row => row.map(group => group.count)))))
+  published = tables.map(done => layout.table_text(done.public))
+  explained = text(tables, tables.map(_ => Outcome.same_bytes), layout.document(published))
+  sections = explained.split_text("\n\n").list()
+  expect sections.size == tables.size + 1
+  for at, done in tables {
+    found = sections[at + 1].lines().filter(line => line.contains("=") or line.contains("Warning"))
+    expect found.map(line => copy line).sorted() == lines_owed(published[at], done.source)
+  }
 }

@@ -10,3 +10,14 @@ pub fn table_of(rows: List<List<Count>>) -> Table {
 
   Table.of(names, rows) else panic("a test's totals fit")
 }
+
+// The counts that generated tables are made of.
+pub table Group | count: Count {
+  nobody        | 0
+  one           | 1
+  two           | 2
+  four          | 4
+  five          | 5
+  nine          | 9
+  many          | 70
+}

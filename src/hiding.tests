@@ -1,5 +1,5 @@
 import ./counts { Count }
-import ./helpers { table_of }
+import ./helpers { Group, table_of }
 import ./protection { protect }
 import ./snooper
 
@@ -64,16 +64,6 @@ test "no star can be worked out, in any table of up to six counts" {
       List.filled_by(width, c => telling_counts[code / kinds.pow(r * width + c) % kinds])
     }))
   }
-}
-
-table Group | count: Count {
-  nobody    | 0
-  one       | 1
-  two       | 2
-  four      | 4
-  five      | 5
-  nine      | 9
-  many      | 70
 }
 
 test "no star can be worked out, in larger tables" (groups: [[Group; 4]; 4], is_square: Bool) {

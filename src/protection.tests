@@ -49,3 +49,8 @@ test "more stars are refused in a table that needs none" {
   expect checked(safe, plan_of([], [(0, 1), (1, 0)])) succeeds
   expect checked(safe, plan_of([(0, 2), (1, 2)], [(0, 1), (1, 0), (1, 2)])) fails :needless_star
 }
+
+test "a cell that's listed twice, or is small already, is refused" {
+  plan = plan_of([(0, 1), (1, 0), (1, 1), each((1, 1), (0, 0))], [(0, 1), (1, 0)])
+  expect checked(table_of([[3, 40], [12, 55]]), plan) fails :listed_twice
+}

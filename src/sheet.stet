@@ -17,6 +17,12 @@ pub type Sheet { pub readonly names: Names, pub readonly cells: List<List<Count?
   claim every row in @cells { row.count(cell => cell is none) != 1 }
   claim every c in 0..=@names.categories.size { @cells.count(row => row[c] is none) != 1 }
 
+pub spec fn Sheet.hides(self, cell: Cell) -> Bool {
+  cell.row < @cells.size
+    and cell.column < @cells[cell.row].size
+    and @cells[cell.row][cell.column] is none
+}
+
 // Hides the small counts and the `extra` cells. Returns none if that leaves a star alone in its row
 // or its column.
 pub fn Sheet.of(source: Table, extra: Set<Cell>) -> Sheet? {
