@@ -1,37 +1,48 @@
 // Compares the new output with the old writer's, as the old reader sees them. The old writer reads
 // the CSV text for itself, so this also checks how the counts were read and added up.
-import ./counts { Count }
+import ./counts { Count, Table }
+import ./guessing
 import ./layout
 import ./legacy { Legacy, Reading }
-import ./sheet { Sheet }
+import ./protection { Protected }
 
 pub data Mismatch { message: Text }
 
 // The only way in which a table may differ from the old one is by having more stars.
 pub type Outcome = same_bytes | more_stars(Int)
 
-// Whether `after` is `before`, or a star in its place.
-fn is_kept_or_starred(before: Count?, after: Count?) -> Bool { after is none or after == before }
-
-fn only_adds_stars(before: Reading, after: Reading) -> Bool {
-  before.names == after.names
-    and before.cells.size == after.cells.size
-    and every r, row in before.cells {
-      row.size == after.cells[r].size
-        and every c, cell in row { is_kept_or_starred(cell, after.cells[r][c]) }
-    }
-}
-
 fn star_count(reading: Reading) -> Int { reading.cells.sum(row => row.count(cell => cell is none)) }
 
-fn compare_table(before: Reading, after: Reading, has_same_bytes: Bool) -> Outcome {
-  title = after.names.title
-  if not only_adds_stars(before, after) {
+// The old writer has to show every count that isn't small, so this also checks the further hidden
+// ones.
+fn old_reading(source: Table) -> Reading {
+  claim result.names == source.names and result.cells == guessing.small_starred(source)
+
+  cells = source.figures.map(row => row.map(count => if counts.is_small(count) {
+    none
+  } else {
+    some(count)
+  }))
+
+  Reading { names: source.names, cells }
+}
+
+fn compare_table(
+  done: Protected,
+  before: Reading,
+  after: Reading,
+  has_same_bytes: Bool,
+) -> Outcome {
+  claim if succeeds { before.cells == guessing.small_starred(done.source) }
+  claim if succeeds { (result is :same_bytes) == done.covers.is_empty() }
+  claim if succeeds and done.covers.is_empty() { has_same_bytes }
+
+  title = done.source.names.title
+  if before != old_reading(done.source) {
     fail Mismatch { message: "{title}: the old writer has other names or numbers" }
   }
 
-  added = star_count(after) - star_count(before)
-  if added > 0 { return :more_stars(added) }
+  if not done.covers.is_empty() { return :more_stars(star_count(after) - star_count(before)) }
   if not has_same_bytes {
     fail Mismatch { message: "{title}: the old writer has other bytes" }
   }
@@ -39,8 +50,27 @@ fn compare_table(before: Reading, after: Reading, has_same_bytes: Bool) -> Outco
   :same_bytes
 }
 
-// Returns an outcome for each of the sheets, from which `new_text` was written.
-pub fn compare(counts_csv: Str, sheets: [Sheet], new_text: Str) -> List<Outcome> {
+// Returns an outcome for each of the tables, from which `new_text` was written.
+pub fn compare(counts_csv: Str, tables: [Protected], new_text: Str) -> List<Outcome> {
+  // The old reader finds exactly the protected cells in the new text.
+  claim if succeeds {
+    any Legacy.read(text) returned readings {
+      text == new_text and readings.size == tables.size and every at, done in tables {
+        readings[at].names == done.public.names and readings[at].cells == done.public.cells
+      }
+    }
+  }
+
+  // A table that needs no extra hiding has the old writer's bytes.
+  claim if succeeds {
+    any Legacy.write(input) returned old_text {
+      input == counts_csv and every at, done in tables {
+        guessing.needs_more_stars(done.source)
+          or layout.split_document(new_text)[at] == layout.split_document(old_text)[at]
+      }
+    }
+  }
+
   (old_text, before, after) = {
     written = Legacy.write(counts_csv)
     (written, Legacy.read(written), Legacy.read(new_text))
@@ -48,17 +78,20 @@ pub fn compare(counts_csv: Str, sheets: [Sheet], new_text: Str) -> List<Outcome>
     fail Mismatch { message: "the old program failed: {e.message}" }
   }
 
-  if after != sheets.map(public => Reading { names: public.names, cells: public.cells }) {
+  if after != tables.map(done => Reading { names: done.public.names, cells: done.public.cells }) {
     fail Mismatch { message: "the old reader misreads the new tables" }
   }
 
   old_tables = layout.split_document(old_text)
   new_tables = layout.split_document(new_text)
-  if [before.size, old_tables.size, new_tables.size].any(size => size != sheets.size) {
+  if [before.size, old_tables.size, new_tables.size].any(size => size != tables.size) {
     fail Mismatch { message: "the old writer has another number of tables" }
   }
 
-  List.filled_by(sheets.size, at => {
-    compare_table(before[at], after[at], old_tables[at] == new_tables[at])
-  })
+  var outcomes = List<Outcome>()
+  for at, done in tables {
+    outcomes.push(compare_table(done, before[at], after[at], old_tables[at] == new_tables[at]))
+  }
+
+  outcomes
 }

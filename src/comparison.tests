@@ -7,8 +7,8 @@ const counts_csv = "table,school,category,count\nT,A,x,3\nT,A,y,40\nU,A,x,9\n"
 
 // Compares the new output for `new_csv` with the old output for `old_csv`.
 fn compare_sources(old_csv: Str, new_csv: Str) -> List<Outcome> {
-  sheets = source.read_tables(new_csv).map(counted => protect(counted).public)
-  compare(old_csv, sheets, layout.document(sheets.map(public => layout.table_text(public))))
+  tables = source.read_tables(new_csv).map(counted => protect(counted))
+  compare(old_csv, tables, layout.document(tables.map(done => layout.table_text(done.public))))
 }
 
 test "more stars are counted" {
@@ -19,6 +19,20 @@ test "a changed number, a changed name or a lost star is a mismatch" {
   (from, to) = each((",9", ",8"), ("U,A", "U,B"), (",9", ",4"))
   expect compare_sources(counts_csv.replace(from, to), counts_csv) fails Mismatch {
     message: "U: the old writer has other names or numbers",
+  }
+}
+
+test "a further hidden count has to be the old writer's too" {
+  Legacy.write.answer_next(Legacy.write(counts_csv).replace("40", "41"))
+  expect compare_sources(counts_csv, counts_csv) fails Mismatch {
+    message: "T: the old writer has other names or numbers",
+  }
+}
+
+test "a star that the old writer lacks doesn't excuse a table from having the old bytes" {
+  safe = "table,school,category,count\nT,A,x,4\n"
+  expect compare_sources(safe.replace(",4", ",5"), safe) fails Mismatch {
+    message: "T: the old writer has other names or numbers",
   }
 }
 
@@ -39,12 +53,12 @@ test "the same numbers in wider columns are a mismatch" {
 }
 
 test "text that doesn't say what the sheets do is a mismatch" {
-  sheets = source.read_tables(counts_csv).map(counted => protect(counted).public)
-  expect compare(counts_csv, sheets, Legacy.write(counts_csv.replace(",9", ",8"))) fails Mismatch {
+  tables = source.read_tables(counts_csv).map(counted => protect(counted))
+  expect compare(counts_csv, tables, Legacy.write(counts_csv.replace(",9", ",8"))) fails Mismatch {
     message: "the old reader misreads the new tables",
   }
 
-  expect compare(counts_csv, sheets, "T\n") fails Mismatch { message }
+  expect compare(counts_csv, tables, "T\n") fails Mismatch { message }
     and message.contains("a table is cut short")
 }
 

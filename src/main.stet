@@ -14,7 +14,14 @@ import ./source
 // The public file only ever gets text that has passed the comparison with the old writer.
 claim before io.save(_, saved, _) { comparison.compare(new_text: saved) returned _ }
 
-// That text is saved at --out, and only once its own explanation has been saved.
+// The old writer is given the text of the COUNTS file.
+claim before comparison.compare(counts_csv, _, _) {
+  any cli.read<Options>(_, _, _, _, _) returned options {
+    any io.read_text(path, _) returned text { path == options.counts.path() and text == counts_csv }
+  }
+}
+
+// The tables are saved at --out, and only once their own explanation has been saved.
 claim before io.save(path, _, _) {
   any cli.read<Options>(_, _, _, _, _) returned options { path == options.out.path() }
 }
@@ -22,6 +29,13 @@ claim before io.save(path, _, _) {
 claim before io.save(_, saved, _) {
   any explanation.text(_, _, published) returned explained {
     published.bytes == saved and any io.save_private(_, kept) returned _ { kept == explained.bytes }
+  }
+}
+
+// The explanation is of the tables that were compared.
+claim before explanation.text(tables, outcomes, published) {
+  any comparison.compare(_, compared, text) returned found {
+    compared == tables and text == published and found == outcomes
   }
 }
 
@@ -105,9 +119,8 @@ fn run(options: Options) {
   }
 
   tables = sources.map(counted => protect(counted))
-  sheets = tables.map(done => done.public)
-  published = layout.document(sheets.map(public => layout.table_text(public)))
-  outcomes = comparison.compare(counts_csv, sheets, published) catch e {
+  published = layout.document(tables.map(done => layout.table_text(done.public)))
+  outcomes = comparison.compare(counts_csv, tables, published) catch e {
     fail Failure { stage: :comparing, message: e.message }
   }
 
