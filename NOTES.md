@@ -30,7 +30,8 @@
 - A name can't be blank, have a control character, or begin or end with a space. No school or
   category may be named Total. Names are compared exactly, and each code point fills one position.
 - Other columns in the CSV file are ignored.
-- No error message quotes a count.
+- No error message quotes a count. One may quote names, but never what an old program said as it
+  failed.
 - A new explanation file is first made empty, to see whether it's the public file by another name. So
   a run that's refused for that, or that fails while saving, may leave an empty file.
 - Small counts are protected in reading order. Each hides the fewest further totals, then the fewest

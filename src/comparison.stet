@@ -6,7 +6,22 @@ import ./layout
 import ./legacy { Legacy, Reading }
 import ./protection { Protected }
 
-pub data Mismatch { message: Text }
+table Problem       | text: Str {
+  writer_failed     | "the old writer failed"
+  old_unreadable    | "the old reader can't read the old tables"
+  new_unreadable    | "the old reader can't read the new tables"
+  misread           | "the old reader misreads the new tables"
+  other_table_count | "the old writer has another number of tables"
+  other_contents    | "the old writer has other names or numbers"
+  other_bytes       | "the old writer has other bytes"
+}
+
+// It has no room for what an old program said, since Python's errors quote the values at fault.
+pub type Mismatch { problem: Problem, title: Text? = none }
+
+pub fn Mismatch.message(self) -> Text {
+  if @title is some(title) { "{title}: {@problem.text}" } else { @problem.text }
+}
 
 // The only way in which a table may differ from the old one is by having more stars.
 pub type Outcome = same_bytes | more_stars(Int)
@@ -38,14 +53,10 @@ fn compare_table(
   claim if succeeds and done.covers.is_empty() { has_same_bytes }
 
   title = done.source.names.title
-  if before != old_reading(done.source) {
-    fail Mismatch { message: "{title}: the old writer has other names or numbers" }
-  }
+  if before != old_reading(done.source) { fail Mismatch { problem: :other_contents, title } }
 
   if not done.covers.is_empty() { return :more_stars(star_count(after) - star_count(before)) }
-  if not has_same_bytes {
-    fail Mismatch { message: "{title}: the old writer has other bytes" }
-  }
+  if not has_same_bytes { fail Mismatch { problem: :other_bytes, title } }
 
   :same_bytes
 }
@@ -71,21 +82,22 @@ pub fn compare(counts_csv: Str, tables: [Protected], new_text: Str) -> List<Outc
     }
   }
 
-  (old_text, before, after) = {
-    written = Legacy.write(counts_csv)
-    (written, Legacy.read(written), Legacy.read(new_text))
-  } catch e {
-    fail Mismatch { message: "the old program failed: {e.message}" }
+  // A mismatch quotes nothing but a table's title.
+  claim if fails Mismatch { title: some(title), .. } {
+    any done in tables { title == done.source.names.title }
   }
 
+  old_text = Legacy.write(counts_csv) catch _ { fail Mismatch { problem: :writer_failed } }
+  before = Legacy.read(old_text) catch _ { fail Mismatch { problem: :old_unreadable } }
+  after = Legacy.read(new_text) catch _ { fail Mismatch { problem: :new_unreadable } }
   if after != tables.map(done => Reading { names: done.public.names, cells: done.public.cells }) {
-    fail Mismatch { message: "the old reader misreads the new tables" }
+    fail Mismatch { problem: :misread }
   }
 
   old_tables = layout.split_document(old_text)
   new_tables = layout.split_document(new_text)
   if [before.size, old_tables.size, new_tables.size].any(size => size != tables.size) {
-    fail Mismatch { message: "the old writer has another number of tables" }
+    fail Mismatch { problem: :other_table_count }
   }
 
   var outcomes = List<Outcome>()

@@ -18,21 +18,24 @@ test "more stars are counted" {
 test "a changed number, a changed name or a lost star is a mismatch" {
   (from, to) = each((",9", ",8"), ("U,A", "U,B"), (",9", ",4"))
   expect compare_sources(counts_csv.replace(from, to), counts_csv) fails Mismatch {
-    message: "U: the old writer has other names or numbers",
+    problem: :other_contents,
+    title: some("U"),
   }
 }
 
 test "a further hidden count has to be the old writer's too" {
   Legacy.write.answer_next(Legacy.write(counts_csv).replace("40", "41"))
   expect compare_sources(counts_csv, counts_csv) fails Mismatch {
-    message: "T: the old writer has other names or numbers",
+    problem: :other_contents,
+    title: some("T"),
   }
 }
 
 test "a star that the old writer lacks doesn't excuse a table from having the old bytes" {
   safe = "table,school,category,count\nT,A,x,4\n"
   expect compare_sources(safe.replace(",4", ",5"), safe) fails Mismatch {
-    message: "T: the old writer has other names or numbers",
+    problem: :other_contents,
+    title: some("T"),
   }
 }
 
@@ -40,7 +43,8 @@ test "a table that's missing from either side is a mismatch" {
   shorter = counts_csv.replace("U,A,x,9\n", "")
   (old_csv, new_csv) = each((counts_csv, shorter), (shorter, counts_csv))
   expect compare_sources(old_csv, new_csv) fails Mismatch {
-    message: "the old writer has another number of tables",
+    problem: :other_table_count,
+    title: none,
   }
 }
 
@@ -48,18 +52,29 @@ test "the same numbers in wider columns are a mismatch" {
   wider = Legacy.write(counts_csv).replace("School", "School ").replace("\n------", "\n-------")
   Legacy.write.answer_next(wider.replace("\nA ", "\nA  ").replace("\nTotal", "\nTotal "))
   expect compare_sources(counts_csv, counts_csv) fails Mismatch {
-    message: "U: the old writer has other bytes",
+    problem: :other_bytes,
+    title: some("U"),
   }
 }
 
 test "text that doesn't say what the sheets do is a mismatch" {
   tables = source.read_tables(counts_csv).map(counted => protect(counted))
   expect compare(counts_csv, tables, Legacy.write(counts_csv.replace(",9", ",8"))) fails Mismatch {
-    message: "the old reader misreads the new tables",
+    problem: :misread,
+    title: none,
   }
 
-  expect compare(counts_csv, tables, "T\n") fails Mismatch { message }
-    and message.contains("a table is cut short")
+  expect compare(counts_csv, tables, "T\n") fails Mismatch { problem: :new_unreadable, title: none }
+}
+
+test "what the old programs say when they fail isn't passed on" {
+  // Python's own message would be: invalid literal for int() with base 10: '3 pupils'
+  expect compare_sources(counts_csv.replace(",3", ",3 pupils"), counts_csv) fails Mismatch(mismatch)
+    and mismatch.message() == "the old writer failed"
+
+  Legacy.write.answer_next("T\n")
+  expect compare_sources(counts_csv, counts_csv) fails Mismatch(unread)
+    and unread.message() == "the old reader can't read the old tables"
 }
 
 test "both writers skip blank lines, even before the header" {

@@ -50,6 +50,11 @@ claim before io.save_private(path, saved) {
 // Nothing else writes a file.
 claim never uses files except [files.read, io.save, io.save_private]
 
+// Nothing is printed but the help and one message, so no other code can show a count.
+claim never uses Stdout except [cli.read, cli.report]
+claim never uses Log except [cli.report, io.report]
+claim before io.report(_, _) { not io.report called }
+
 // Writes tables of student counts, with small groups hidden.
 data Options {
   counts: cli.File,       // a CSV file with the columns table, school, category and count
@@ -121,7 +126,7 @@ fn run(options: Options) {
   tables = sources.map(counted => protect(counted))
   published = layout.document(tables.map(done => layout.table_text(done.public)))
   outcomes = comparison.compare(counts_csv, tables, published) catch e {
-    fail Failure { stage: :comparing, message: e.message }
+    fail Failure { stage: :comparing, message: e.message() }
   }
 
   explained = explanation.text(tables, outcomes, published)

@@ -98,6 +98,21 @@ test "nothing is saved if the old writer disagrees" with scenarios {
   })
 }
 
+test "a failure of the CSV reader or the old writer quotes no count" with scenarios {
+  with_tool(() => {
+    write_file("counts.csv", "{counts_csv}\nMaths,Birch,Entered,3\"")
+    expect run_command(command) == refused(
+      2,
+      "counts.csv: an unquoted cell contains a quote, on line 7"
+        + " (put the whole cell in quotes, and double any quote inside it)",
+    )
+
+    // Python refuses a number of this many digits, and its message says how many there are.
+    write_file("counts.csv", "{counts_csv}\nMaths,Birch,Entered,{"0".repeat(5000)}3")
+    expect run_command(command) == refused(1, "the old writer failed")
+  })
+}
+
 test "no file can have two roles" with scenarios {
   (out, private) = each(("./counts.csv", "b"), ("a", "./counts.csv"), ("a", "a"), ("a", "./a"))
   with_tool(() => {

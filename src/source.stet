@@ -48,6 +48,15 @@ fn read_entry(reader: csv.Reader) -> Entry {
   }
 }
 
+// Two lines that differ only in their counts are refused in the same words.
+pub proof fn refused_line_keeps_its_count(one: csv.Reader, other: csv.Reader) {
+  require one.line == other.line, one.get("table") == other.get("table")
+  require one.get("school") == other.get("school"), one.get("category") == other.get("category")
+  require (one.get("count") is none) == (other.get("count") is none)
+
+  claim if read_entry(one) fails a and read_entry(other) fails b { a.message == b.message }
+}
+
 // The counts that have been read for one table. Sets keep names in the order of their first lines.
 type Draft {
   schools: Set<Text> = Set(),
@@ -56,6 +65,15 @@ type Draft {
 }
 
 fn Draft.finish(self, title: Str) -> Table {
+  // A refusal quotes only names.
+  claim if fails Invalid { message } {
+    message == "{title}: the counts add up to more than 999,999,999" or any school in @schools {
+      any category in @categories {
+        message == "{title}: there's no count for {school}, {category}"
+      }
+    }
+  }
+
   names = Names { title, schools: @schools.keys(), categories: @categories.keys() }
   rows = names.schools.map(school => names.categories.map(category => {
     @counts.get((school, category))
@@ -84,6 +102,7 @@ fn read_drafts(text: Str) -> Map<Text, Draft> {
 }
 
 pub fn read_tables(text: Str) -> List<Table> {
+  // A ParseError is just a line number and a kind of mistake.
   drafts = read_drafts(text) catch csv.ParseError(e) { fail Invalid { message: "{e}" } }
   if drafts.is_empty() { fail Invalid { message: "there are no counts" } }
   drafts.map((title, draft) => draft.finish(title))

@@ -55,3 +55,58 @@ test "damaged input is read or refused, without a panic" (position: u16, new_byt
   if new_byte is some(byte) { input[index] = byte } else { input.truncate(index) }
   _ = tasks.isolated(limits: tasks.Limits { cpu: :total(1s) }, () => refusal(input.utf8_lossy()))
 }
+
+// Each @ stands for a count.
+const shape = "table,school,category,count\nT,A,x,@\nT,\"A\",y,@\nT,B,x,@\nT,B,y,@\n"
+
+// Puts `damage` in place of up to `size` bytes, which are never a count's.
+fn damaged(counts: [Str], at: Size, size: Size, damage: Str) -> Text {
+  rest = shape[at..]
+  cut = min(size, rest.find_or_end('@'))
+  parts = "{shape[..at]}{damage}{rest[cut..]}".split('@').list()
+  var text = copy parts[0]
+  for index, count in counts { text.add("{count}{parts[index + 1]}") }
+  text
+}
+
+const damages: List<Text> = [
+  "",
+  ",",
+  "\"",
+  "\r",
+  "\n",
+  " ",
+  "-",
+  "B",
+  "\u{0}",
+  "table,",
+  "0\nT,A,x,1",
+]
+
+test "however the file is damaged, its refusal is the same for other counts" {
+  var refusals = Set<Text>()
+  for damage in damages {
+    for at in 0..=shape.size {
+      for size in 0..=2 {
+        message = refusal(damaged(["1", "2", "30", "40"], at, size, damage))
+        expect message == refusal(damaged(["3", "4", "77", "9"], at, size, damage))
+        refusals.add(message)
+      }
+    }
+  }
+
+  // The damage reaches each mistake that the CSV reader can report of a text.
+  kinds: List<csv.ErrorKind> = [
+    :bare_quote,
+    :text_after_quote,
+    :unclosed_quote,
+    :bare_cr,
+    :wrong_cell_count,
+    :duplicate_column,
+  ]
+  for kind in kinds {
+    expect refusals.any(message => message.contains("{kind.message()}"))
+  }
+
+  expect refusals.any(message => message.contains("there's already a count"))
+}
