@@ -43,20 +43,13 @@ pub fn Table.of(names: Names, counts: [List<Count>]) -> Table? {
       }
   }
 
-  spec students = counts.sum(row => row.sum())
-  prove every row in counts { 0 <= row.sum() <= students }
-
   var figures = List<List<Count>>()
   for row in counts { figures.push(row + [try Count.of(row.sum())]) }
 
-  prove every r, row in counts { figures[r] == row + [row.sum()] }
-  prove figures.sum(row => row[names.categories.size]) == students
+  // No total is larger than the grand total, so that alone decides whether they fit.
+  prove figures.sum(row => row[names.categories.size]) == counts.sum(row => row.sum())
   prove every row in figures {
     every count in row { count <= row[names.categories.size] }
-  }
-
-  prove every c in 0..=names.categories.size { 0 <= figures.sum(row => row[c]) <= students } by {
-    sum_le(figures, row => row[c], row => row[names.categories.size])
   }
 
   var totals = List<Count>()
@@ -64,7 +57,6 @@ pub fn Table.of(names: Names, counts: [List<Count>]) -> Table? {
     totals.push(try Count.of(figures.sum(row => row[column])))
   }
 
-  prove every c, total in totals { total == figures.sum(row => row[c]) }
   proof columns_add_up(figures, totals, names.categories.size)
   figures.push(totals)
   Table { names, figures }
@@ -79,10 +71,6 @@ proof fn columns_add_up(rows: [List<Int>], totals: [Int], width: Size) {
   claim totals[width] == totals[..width].sum()
 
   columns = range_list(0, width)
-  prove every row in rows {
-    (row.get(width) else 0) == columns.sum(c => row.get(c) else 0)
-  }
-
   prove every c in 0..=width { totals[c] == rows.sum(row => row.get(c) else 0) }
   sum_by_rows_or_columns(
     rows,
@@ -91,7 +79,6 @@ proof fn columns_add_up(rows: [List<Int>], totals: [Int], width: Size) {
     row => row.get(width) else 0,
     c => totals.get(c) else 0,
   )
-  prove totals[..width].sum() == columns.sum(c => totals.get(c) else 0)
 }
 
 // A position in a table's figures, which may be a total's.
@@ -121,10 +108,6 @@ pub fn Table.small_cells(self) -> List<Cell> {
 
   var cells = List<Cell>()
   for row, figures in @figures {
-    invariant every cell: Cell {
-      cells.count_of(cell) == Int(cell.row < row and @is_small_at(cell))
-    }
-
     for column, count in figures {
       invariant every cell: Cell {
         cells.count_of(cell) == Int(

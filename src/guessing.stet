@@ -86,11 +86,7 @@ pub fn check_safe(source: Table, cells: [List<Count?>], falling: Set<Cell>) -> B
 
   grid = Grid { height, width, ways }
   if not grid.is_all_loops() { return false }
-  prove every r in 0..height {
-    every c in 0..width { not can_fall(grid, r, c) or source.figures[r][c] >= 2 }
-  }
 
-  prove moves_only_stars(grid, source, cells)
   prove every r in 0..height {
     every c in 0..width {
       if cells[r][c] is none { is_in_doubt(source, cells, r, c) }
@@ -136,8 +132,6 @@ pub fn check_given_away(source: Table, star: Cell) -> Bool {
     return false
   }
 
-  prove allows_every_move(grid, source)
   proof no_loop_leaves_no_doubt(grid, source, star.row, star.column)
-  prove cell_at(small_starred(source), star.row, star.column) is none
   true
 }

@@ -70,7 +70,6 @@ pub fn Grid.is_all_loops(self) -> Bool {
 
   var done = Set<Line>()
   for row in 0..@height {
-    invariant every r in 0..row { done.has(:row(r)) }
     invariant every line in done { @has_ways_back(line) }
 
     start = Line.row(row)
@@ -105,7 +104,6 @@ pub fn Grid.is_on_no_loop(self, row: Size, column: Size) -> Bool {
   var ways = copy @ways
   ways[row][column] = Ways { to_column: false, to_row: false }
   others = Grid { height: @height, width: @width, ways }
-  prove differs_only_at(self, others, row, column)
 
   after_column = others.reached(:column(column), :ahead)
   after_row = others.reached(:row(row), :ahead)

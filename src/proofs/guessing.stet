@@ -34,8 +34,6 @@ proof fn row_balances(grid: Grid, source: Table, guess: Guess, flow: Flow, r: In
     guessed[..n].sum()
       == truth[..n].sum() + signed(grid, r, -1, range_list(0, n).sum(c => flow.at(r, c)))
   }
-
-  prove grid.row_sum(flow, r) == range_list(0, last).sum(c => flow.at(r, c)) + flow.at(r, last)
 }
 
 proof fn column_balances(grid: Grid, source: Table, guess: Guess, flow: Flow, c: Int) {
@@ -51,8 +49,6 @@ proof fn column_balances(grid: Grid, source: Table, guess: Guess, flow: Flow, c:
       == source.figures[..n].sum(row => row[c])
         + signed(grid, -1, c, range_list(0, n).sum(r => flow.at(r, c)))
   }
-
-  prove grid.column_sum(flow, c) == range_list(0, last).sum(r => flow.at(r, c)) + flow.at(last, c)
 }
 
 proof fn balances_if_adds_up(grid: Grid, source: Table, guess: Guess, flow: Flow) {

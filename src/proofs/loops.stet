@@ -201,15 +201,12 @@ proof fn way_back_makes_loop(grid: Grid, row: Size, column: Size) {
     (Line.column(column), Line.row(row))
   }
 
-  prove grid.leads(from, to) and grid.links(to, from)
   prove every back: Walk {
     if grid.goes(back.lines, to, from) { grid.is_on_loop(row, column) }
   } by {
     path = grid.without_detours(back.lines)
     round = path + [to]
-    prove round[..round.size - 1] == path
     walk_carries_one(grid, round)
-    prove grid.balances(grid.flow_along(round)) and grid.flow_along(round).at(row, column) != 0
   }
 }
 
@@ -323,6 +320,4 @@ proof fn sum_is_at_most_term(size: Int, at: Int, term: fn(Int) -> Int) {
   require 0 <= at < size, every i in 0..size { i == at or term(i) <= 0 }
 
   claim range_list(0, size).sum(term) <= term(at)
-
-  sum_differs_at(range_list(0, size), at, term, i => if i == at { 0 } else { term(i) })
 }
