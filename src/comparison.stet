@@ -28,17 +28,16 @@ pub type Outcome = same_bytes | more_stars(Int)
 
 fn star_count(reading: Reading) -> Int { reading.cells.sum(row => row.count(cell => cell is none)) }
 
+fn old_cell(count: Count) -> Count? {
+  if counts.is_small(count) { none } else { count }
+}
+
 // The old writer has to show every count that isn't small, so this also checks the further hidden
 // ones.
 fn old_reading(source: Table) -> Reading {
   claim result.names == source.names and result.cells == guessing.small_starred(source)
 
-  cells = source.figures.map(row => row.map(count => if counts.is_small(count) {
-    none
-  } else {
-    some(count)
-  }))
-
+  cells = source.figures.map(row => row.map(count => old_cell(count)))
   Reading { names: source.names, cells }
 }
 
@@ -69,6 +68,15 @@ pub fn compare(counts_csv: Str, tables: [Protected], new_text: Str) -> List<Outc
       text == new_text and readings.size == tables.size and every at, done in tables {
         readings[at].names == done.public.names and readings[at].cells == done.public.cells
       }
+    }
+  }
+
+  // It finds the same counts and totals in the old writer's text, wherever they aren't small.
+  claim if succeeds {
+    any Legacy.read(text) returned readings {
+      (any Legacy.write(input) returned old_text { input == counts_csv and text == old_text })
+        and readings.size == tables.size
+        and every at, done in tables { readings[at].cells == guessing.small_starred(done.source) }
     }
   }
 
