@@ -44,34 +44,55 @@ Only its owner can read private.txt. After a warning and the checksum of tables.
         Birch / Below = 12
 
 The exit code is 1 if the comparison fails, 2 for bad input or options, and 3 if a file can't be
-saved. The explanation is saved first, so after a failure it may be newer than the tables, which its
-checksum shows. A table of 25,000 schools and 20 categories takes about 4 seconds.
+saved. It's 101 if the chosen cells fail a check, which would be a bug. The explanation is saved
+first, so after a failure it may be newer than the tables, which its checksum shows. A table of
+25,000 schools and 20 categories takes about 4 seconds.
 
 The old programs are in legacy/. `python3 legacy/old_writer.py tmp/counts.csv` prints the old output.
 
 ## How sure you can be
+Here a star *can be worked out* if it has the same value in every table that adds up, has the
+numbers that are shown, and has at least 1 behind each star. src/guessing.stet defines that.
+
 **Proved**
 - Each total is the sum of its row or column of counts.
-- Among the cells chosen for publishing, none shows a number from 1 to 4, and every visible one equals
-  its count or total.
-- With the same cells hidden, a table's text is the same whatever is behind its stars. So padding
-  can't hint at a hidden number.
-- The public file only gets text that has passed the comparison with the old writer.
+- Among the cells chosen for publishing, none shows a number from 1 to 4, and every visible one
+  equals its count or total.
+- The saved text is made from those cells alone. With the same cells hidden, a table's text is the
+  same whatever is behind its stars, so padding can't hint at a hidden number.
+- Only text that has passed the comparison with the old writer is saved as the tables, and only at
+  `--out`, after its explanation. The explanation is saved only at `--explanation`, and only once
+  the system has said that this isn't the same file as `--out`. Nothing else is written. Another
+  program that changes a link during the run isn't covered.
+- A table's explanation has one line for each star, with its true count, and no such line for a
+  visible cell. It has the warning exactly when a total is hidden. The names on those lines, and
+  joining the lines into the file, are only tested.
+- The refusal of a bad name or count is the same whatever the count is. The refusal of an incomplete
+  or oversized table quotes only names, and a failed comparison reports only its kind and a title.
+  No code prints but the help and the one error message.
 
-**Checked on every run,** which saves nothing if a check fails
-- No row or column has exactly one hidden cell. Its total counts as one of its cells. It's proved
-  that no table can skip this check.
+**Checked on every run,** which saves nothing if a check fails. The search for cells to hide isn't
+proved. What's proved is that no table can skip these checks, and that one which passes has these
+properties.
+- No star can be worked out, even by combining totals, and no zero is hidden.
+- No row or column has exactly one hidden cell. Its total counts as one of its cells.
+- A table has further stars only if a small count could be worked out without them. Otherwise it has
+  the old writer's bytes.
 - The old reader finds exactly the chosen cells in the new text.
-- Every visible number is the one that the old writer gets from the same CSV file.
-- A table with no further stars has the old writer's bytes.
+- Every count and total that isn't small, shown or not, is the one that the old writer gets from the
+  same CSV file.
 
 **Only tested**
-- No star can be worked out exactly from a table's totals, even by combining several, and further
-  cells are hidden only if one could have been. This is compared with a brute-force guesser.
-- The wording of the explanation, its file's permissions, the refusal to use one file for two roles,
-  and saving when the disk fails.
-- The Python programs, and the comparison itself.
+- The search always finds cells that pass the checks, and each count that gets further stars could
+  have been worked out. A run checks that only of a table's first. Small tables are compared with a
+  brute-force guesser.
+- Reading the CSV file. The comparison can't tell one small count from another, as both are stars.
+- No other error message quotes a count. Damaged files, which reach the CSV reader's errors too,
+  have to get the same refusal with other counts in them.
+- The explanation's other wording, its file's permissions, the refusal to save over COUNTS, and
+  saving when the disk fails.
+- The Python programs, and cutting each output into its tables to compare their bytes.
 
 Each table is protected by itself, against exact arithmetic on what it shows. A reader may still
-narrow a star to a range, or learn more from another table or from knowing how cells are chosen.
-NOTES.md has the open questions about that.
+narrow a star to a range, or learn more from another table, from the limit on a total or from
+knowing how cells are chosen. NOTES.md has the open questions about that.
