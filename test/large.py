@@ -73,3 +73,10 @@ national_table = [[3] + row for row in random_table(25_000, 19, range(5, 200))]
 for figures, cells in publish([national_table]):
     check_cells(figures, cells)
     assert all(row.count(None) == 2 for row in cells[:-1])
+
+# The same, but the rare category differs from school to school.
+varied_table = random_table(25_000, 20, range(5, 200))
+for row in varied_table:
+    row[random.randrange(20)] = 3
+for figures, cells in publish([varied_table]):
+    check_cells(figures, cells)
