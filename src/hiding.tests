@@ -1,3 +1,5 @@
+import random
+import tasks
 import ./counts { Count }
 import ./helpers { Group, table_of }
 import ./protection { protect }
@@ -70,4 +72,37 @@ test "no star can be worked out, in larger tables" (groups: [[Group; 4]; 4], is_
   set_time_limit(120s)
   rows = groups.map(row => row.map(group => group.count))
   check_against_snooper(if is_square { rows } else { copy rows[..3] })
+}
+
+// Makes a table from a few kinds of school. Each region has its own kinds, and may be one school or
+// thousands, so a pattern can repeat for a long time before another one changes the best loops.
+fn regional_rows(edit rng: random.Rng) -> List<List<Count>> {
+  width = rng.between(3, 8)
+  var rows = List<List<Count>>()
+  for school_count in [rng.below(3), 3000, rng.below(2) * 3000, rng.below(3)] {
+    kinds = List.filled_by(rng.between(1, 4), _ => List.filled_by(width, _ => {
+      Count(if rng.below(3) == 0 { rng.below(3) } else { rng.between(5, 99) })
+    }))
+
+    for _ in 0..school_count { rows.push(kinds[rng.below(kinds.size)]) }
+  }
+
+  rows
+}
+
+// There's time to read a table of a few thousand schools many times over, but not once for each.
+fn expect_quick_search(rows: List<List<Count>>) {
+  source = table_of(rows)
+  expect tasks.isolated(limits: tasks.Limits { cpu: :total(1s) }, () => plan(source)) succeeds
+}
+
+test "the search takes time in proportion to the schools, whatever their counts" {
+  set_time_limit(120s)
+  var rng = random.new(1)
+  for _ in 0..100 { expect_quick_search(regional_rows(edit rng)) }
+}
+
+test "stars that are safe only by falling are quickly found to be" {
+  set_time_limit(120s)
+  expect_quick_search(List.filled_by(6000, row => [2, if row < 2 { 2 } else { 1 }, 50]))
 }
