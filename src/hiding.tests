@@ -1,6 +1,6 @@
 import random
 import tasks
-import ./counts { Count }
+import ./counts { Cell, Count, Table }
 import ./helpers { Group, table_of }
 import ./protection { protect }
 import ./snooper
@@ -105,4 +105,66 @@ test "the search takes time in proportion to the schools, whatever their counts"
 test "stars that are safe only by falling are quickly found to be" {
   set_time_limit(120s)
   expect_quick_search(List.filled_by(6000, row => [2, if row < 2 { 2 } else { 1 }, 50]))
+}
+
+// How many totals, cells and students are newly hidden.
+type Price = (Int, Int, Int)
+
+fn with_cell(price: Price, source: Table, cell: Cell) -> Price {
+  (price.0 + Int(source.is_total(cell)), price.1 + 1, price.2 + source.at(cell))
+}
+
+// Whether the cell is still above 0 once it has added `change` to the balance of its lines.
+fn stays_above_zero(source: Table, cell: Cell, change: Int) -> Bool {
+  count = source.at(cell)
+  count > 0 and (if source.is_subtotal(cell) { count - change } else { count + change }) > 0
+}
+
+// A slow model of the least that a loop through the star has to hide, if the star adds `change`. It
+// tries every cell again and again, with none of the search's shortcuts.
+fn least_price(source: Table, hidden: Set<Cell>, star: Cell, change: Int) -> Price? {
+  if not stays_above_zero(source, star, change) { return none }
+
+  (height, width) = (source.figures.size, source.figures[0].size)
+  var prices = Map<Int, Price>.of_pairs([(star.row, (0, 0, 0))]), has_changed = true
+  while replace(edit has_changed, false) {
+    for at in 0..height * width {
+      cell = Cell { row: at / width, column: at % width }
+      (row, column) = (Int(cell.row), height + cell.column)
+      for (from, to, shift) in [(row, column, -change), (column, row, change)] {
+        if cell == star or not stays_above_zero(source, cell, shift) { continue }
+        before = prices.get(from) else continue
+        price = if hidden.has(cell) { before } else { with_cell(before, source, cell) }
+        if prices.get(to) is some(known) and known <= price { continue }
+        prices[to] = price
+        has_changed = true
+      }
+    }
+  }
+
+  prices.get(height + star.column)
+}
+
+test "each small count hides the fewest totals, then cells, then students" {
+  set_time_limit(120s)
+  var rng = random.new(1)
+  for _ in 0..500 {
+    (width, rarity) = (rng.between(2, 8), rng.between(2, 8))
+    source = table_of(List.filled_by(rng.between(2, 16), _ => List.filled_by(width, _ => {
+      Count(if rng.below(rarity) == 0 { rng.below(3) } else { rng.between(5, 30) })
+    })))
+
+    covers = Map.of(plan(source).covers, cover => (cover.star, cover.extra))
+    var hidden = Set.of(source.small_cells())
+    for star in source.small_cells() {
+      least = [1, -1].filter_map(change => least_price(source, hidden, star, change)).min()
+      var paid: Price = (0, 0, 0)
+      for cell in covers.get(star) else [] {
+        paid = with_cell(paid, source, cell)
+        hidden.add(cell)
+      }
+
+      expect least == paid
+    }
+  }
 }
