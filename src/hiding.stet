@@ -13,6 +13,9 @@
 // cells where they cross. For each small count in turn, we find the loop that hides the least. That
 // hides nothing if the count is safe already. There's always a loop, since a count, its two totals
 // and the grand total can go up together.
+//
+// A table may have thousands of schools, so few searches can afford to read a whole column. Nearly
+// all of them just join the star's row to a group of columns, and take no longer than that row.
 import graph
 import ./counts { Cell, Table }
 
@@ -24,7 +27,8 @@ pub data Cover { star: Cell, extra: List<Cell> }
 pub data Plan { covers: List<Cover>, falling: Set<Cell> }
 
 // What a path would newly hide. The fields are compared in order, so totals are the last resort.
-data Cost { totals: Int = 0, cells: Int = 0, students: Int = 0 }
+// `is_down` is the way in which the star shifts the balance on that path, so up wins a tie.
+data Cost { totals: Int = 0, cells: Int = 0, students: Int = 0, is_down: Bool }
 
 Cost is Ordered
 
@@ -34,8 +38,10 @@ type Line = Size
 // The cheapest known way to a line.
 data Arrival { cost: Cost, previous: Line }
 
-// `is_up` is the way in which the star shifts the balance.
-data Route { cost: Cost, lines: List<Line>, is_up: Bool }
+// They're kept by their line and their cost's `is_down`.
+type Arrivals = Map<(Line, Bool), Arrival>
+
+data Route { cost: Cost, lines: List<Line> }
 
 type Planner {
   source: read Table,
@@ -46,6 +52,8 @@ type Planner {
   // other in either direction, so a search can stop as soon as it reaches its goal's group.
   groups: graph.UnionFind = graph.UnionFind.new(),
   falling: Set<Cell> = Set(),
+  // Saved answers of `columns_leading_to`.
+  leading_columns: Map<(Line, Bool), Set<Line>> = Map(),
 }
 
 fn Planner.new(source: Table) -> Planner {
@@ -60,6 +68,16 @@ fn Planner.new(source: Table) -> Planner {
 fn Planner.hide(edit self, cell: Cell) -> Bool {
   if replace(edit @is_hidden[cell.row][cell.column], true) { return false }
   column = @column_line(cell)
+
+  // This opens no new way between columns if the row's other stars are all in this column's group.
+  group = @groups.find(column)
+  for other in @hidden_crossings[cell.row] {
+    if @groups.find(other) != group {
+      @leading_columns.clear()
+      break
+    }
+  }
+
   @hidden_crossings[cell.row].push(column)
   @hidden_crossings[column].push(cell.row)
   true
@@ -86,17 +104,44 @@ fn Planner.can_shift(self, cell: Cell, is_up: Bool) -> Bool {
 fn Planner.cost_through(self, cost: Cost, cell: Cell) -> Cost {
   if @is_hidden[cell.row][cell.column] { return cost }
   Cost {
+    ..cost,
     totals: cost.totals + Int(@source.is_total(cell)),
     cells: cost.cells + 1,
     students: cost.students + @source.at(cell),
   }
 }
 
+// Each cell undoes the shift of the one before, so the shifts alternate with the lines.
+fn Planner.shifts_up_from(self, line: Line, is_down: Bool) -> Bool { is_down == @is_row(line) }
+
+// The columns from which a path can get to `goal` by stars alone.
+fn Planner.columns_leading_to(self, goal: Line, is_down: Bool) -> Set<Line> {
+  var found = Set.of([goal]), waiting: List<Line> = [goal]
+  while waiting.pop() is some(line) {
+    for previous in @hidden_crossings[line] {
+      is_open = @can_shift(@crossing(previous, line), @shifts_up_from(previous, is_down))
+      if is_open and found.add(previous) { waiting.push(previous) }
+    }
+  }
+
+  found.retain(line => not @is_row(line))
+  found
+}
+
+fn Planner.leads_to(edit self, column: Line, goal: Line, is_down: Bool) -> Bool {
+  if @leading_columns.get((goal, is_down)) is some(columns) { return columns.has(column) }
+
+  found = @columns_leading_to(goal, is_down)
+  @leading_columns[(goal, is_down)] = found
+  found.has(column)
+}
+
 // The lines that are worth trying after reaching `line` at this cost. If hiding one more cell can't
-// beat `best`, that's only those behind a star, which saves reading a whole column for each school.
-fn Planner.next_lines(self, line: Line, cost: Cost, best: Route?) -> List<Line> {
+// beat `best`, that's only those behind a star, and none if stars don't lead on to the goal.
+fn Planner.next_lines(edit self, line: Line, goal: Line, cost: Cost, best: Route?) -> List<Line> {
   if best is some(route) and route.cost <= Cost { ..cost, cells: cost.cells + 1 } {
-    return @hidden_crossings[line]
+    is_promising = @is_row(line) or @leads_to(line, goal, cost.is_down)
+    return if is_promising { @hidden_crossings[line] } else { [] }
   }
 
   if @is_row(line) {
@@ -106,60 +151,62 @@ fn Planner.next_lines(self, line: Line, cost: Cost, best: Route?) -> List<Line> 
   }
 }
 
-fn lines_back_from(end: Line, start: Line, arrivals: Map<Line, Arrival>) -> List<Line> {
+fn route_to(end: Line, start: Line, cost: Cost, arrivals: Arrivals) -> Route {
   var lines: List<Line> = [end], line = end
   while line != start {
-    line = (arrivals.get(line) else panic("a route's lines were reached")).previous
+    line = (arrivals.get((line, cost.is_down)) else panic("a route's lines were reached")).previous
     lines.push(line)
   }
 
-  lines
+  Route { cost, lines }
 }
 
-// Looks for a route from the star's row to its column's group, by Dijkstra's algorithm, for a loop
-// in which the star shifts the balance up, or else down. Replaces `best` if it finds a cheaper one.
-fn Planner.search(edit self, star: Cell, is_up: Bool, edit best: Route?) {
-  if not @can_shift(star, is_up) { return }
-
-  goal = @groups.find(@column_line(star))
-  var arrivals = Map<Line, Arrival>(), queue = Heap<(Cost, Line)>()
-  arrivals[star.row] = Arrival { cost: Cost {}, previous: star.row }
-  queue.push((Cost {}, star.row), (a, b) => a < b)
+// Finds the cheapest route from the star's row to its column's group, by Dijkstra's algorithm. Both
+// ways of shifting the star share one queue, so that a cheap route for either cuts the other short.
+fn Planner.search(edit self, star: Cell) -> Route {
+  goal = @column_line(star)
+  goal_group = @groups.find(goal)
+  var arrivals: Arrivals = Map(), queue = Heap<(Cost, Line)>(), best: Route? = none
+  for is_down in [false, true] {
+    if not @can_shift(star, not is_down) { continue }
+    arrivals[(star.row, is_down)] = Arrival { cost: Cost { is_down }, previous: star.row }
+    queue.push((Cost { is_down }, star.row), (a, b) => a < b)
+  }
 
   while queue.pop((a, b) => a < b) is some((cost, line)) {
-    if best is some(route) and route.cost <= cost { return }
-    if arrivals.get(line) is some(known) and known.cost < cost { continue }
+    if best is some(route) and route.cost <= cost { break }
+    if arrivals.get((line, cost.is_down)) is some(known) and known.cost < cost { continue }
 
-    // Each cell undoes the shift of the one before, so the shifts alternate with the lines.
-    shifts_up = is_up != @is_row(line)
-    for next in @next_lines(line, cost, best) {
+    shifts_up = @shifts_up_from(line, cost.is_down)
+    for next in @next_lines(line, goal, cost, best) {
       cell = @crossing(line, next)
       if cell == star or not @can_shift(cell, shifts_up) { continue }
 
       next_cost = @cost_through(cost, cell)
       if best is some(route) and route.cost <= next_cost { continue }
-      if arrivals.get(next) is some(known) and known.cost <= next_cost { continue }
+      if arrivals.get((next, cost.is_down)) is some(known) and known.cost <= next_cost { continue }
 
-      arrivals[next] = Arrival { cost: next_cost, previous: line }
-      if @groups.find(next) == goal {
-        best = Route { cost: next_cost, lines: lines_back_from(next, star.row, arrivals), is_up }
+      arrivals[(next, cost.is_down)] = Arrival { cost: next_cost, previous: line }
+      if @groups.find(next) == goal_group {
+        best = route_to(next, star.row, next_cost, arrivals)
       } else {
         queue.push((next_cost, next), (a, b) => a < b)
       }
     }
   }
+
+  best else panic("a count can always go up along with its totals")
 }
 
 // Notes which of a new loop's cells go down, before its groups are joined. Those inside a group
 // keep their directions, which already lead from any of its lines to any other.
 fn Planner.note_falling(edit self, star: Cell, route: Route) {
-  if not @rises(star, route.is_up) { @falling.add(star) }
+  if not @rises(star, not route.cost.is_down) { @falling.add(star) }
   for step in 1..route.lines.size {
     (from, to) = (route.lines[step], route.lines[step - 1])
     cell = @crossing(from, to)
-    if @groups.find(from) != @groups.find(to) and not @rises(cell, route.is_up != @is_row(from)) {
-      @falling.add(cell)
-    }
+    falls = not @rises(cell, @shifts_up_from(from, route.cost.is_down))
+    if falls and @groups.find(from) != @groups.find(to) { @falling.add(cell) }
   }
 }
 
@@ -167,18 +214,17 @@ fn Planner.note_falling(edit self, star: Cell, route: Route) {
 fn Planner.protect(edit self, star: Cell) -> List<Cell> {
   if @groups.find(star.row) == @groups.find(@column_line(star)) { return [] }
 
-  var best: Route? = none
-  for is_up in [true, false] { @search(star, is_up, edit best) }
-  route = best else panic("a count can always go up along with its totals")
+  route = @search(star)
   @note_falling(star, route)
 
   var extra = List<Cell>()
   for step in reverse 1..route.lines.size {
-    (from, to) = (route.lines[step], route.lines[step - 1])
-    _ = @groups.union(from, to)
-    cell = @crossing(from, to)
+    cell = @crossing(route.lines[step], route.lines[step - 1])
     if @hide(cell) { extra.push(cell) }
   }
+
+  // This comes last, since `hide` relies on the stars inside a group being there already.
+  for line in route.lines { _ = @groups.union(star.row, line) }
 
   extra
 }
