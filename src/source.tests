@@ -49,6 +49,11 @@ test "a name that would break the layout is refused" {
     == "line 2: the school is named Total, but totals are worked out and not given"
 }
 
+test "a row of totals is refused if a no-break space follows its name" {
+  expect refusal("{header}T,A,x,3\nT,B,x,30\nT,Total\u{a0},x,33\n")
+    == "line 4: the school is named Total, but totals are worked out and not given"
+}
+
 test "damaged input is read or refused, without a panic" (position: u16, new_byte: u8?) {
   var input = copy "{header}T,\"A\",x,1\nT,A,y,20\n".bytes
   index = Int(position) % input.size
