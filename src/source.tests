@@ -54,6 +54,23 @@ test "a row of totals is refused if a no-break space follows its name" {
     == "line 4: the school is named Total, but totals are worked out and not given"
 }
 
+test "no blank character can disguise Total, though other words may go with it" {
+  blanks = List
+    .filled_by(0x10000, code => Char.of(u32(code)))
+    .filter_map(char => char.map(found => "{found}"))
+    .filter(text => text.is_blank())
+  expect blanks.has("\u{a0}") and blanks.has("\u{200b}")
+
+  for blank in blanks {
+    for name in ["{blank}Total", "TOTAL{blank}", "{blank}{blank}total{blank}"] {
+      expect read_tables("{header}T,\"{name}\",x,5\n") fails Invalid { .. }
+      expect read_tables("{header}T,A,\"{name}\",5\n") fails Invalid { .. }
+    }
+  }
+
+  expect refusal("{header}Total,Total Academy,Subtotal,5\n") == "accepted"
+}
+
 test "damaged input is read or refused, without a panic" (position: u16, new_byte: u8?) {
   var input = copy "{header}T,\"A\",x,1\nT,A,y,20\n".bytes
   index = Int(position) % input.size
