@@ -27,8 +27,9 @@
 - Tables, schools and categories are written in the order in which they first appear.
 - A missing count is refused, and not taken as 0. So is a repeated one, and a file with no counts.
 - A table can't add up to more than 999,999,999, since the layout has room for nine digits.
-- A name can't be blank, have a control character, or begin or end with a space. No school or
-  category may be named Total. Names are compared exactly, and each code point fills one position.
+- A name can't be blank, have a control character, or begin or end with a plain space. Names are
+  compared exactly, and each code point fills one position.
+- No school or category may be named Total, in any case, or with any blank characters around it.
 - Other columns in the CSV file are ignored.
 - No error message quotes a count. One may quote names, but never what an old program said as it
   failed.

@@ -7,12 +7,19 @@ pub data Invalid { message: Text }
 
 data Entry { title: Text, school: Text, category: Text, count: Count }
 
+// Whether a reader would take the name for Total. Pasted text often brings blanks that don't show.
+fn reads_as_total(name: Str) -> Bool {
+  lowered = name.lower_ascii()
+  (before, some(after)) = lowered.cut_text(counts.total_name.lower_ascii()) else return false
+  before.is_blank() and after.is_blank()
+}
+
 // Returns why a name can't be printed so that the old reader reads it back, or none if it can.
 fn name_problem(column: Str, name: Str) -> Str? {
   if name.is_blank() { return "is blank" }
   if name.char_list().any(char => char.is_unsafe_to_print()) { return "has a control character" }
   if name != name.trim() { return "begins or ends with a space" }
-  if column != "table" and name.equals_no_case_ascii(counts.total_name) {
+  if column != "table" and reads_as_total(name) {
     return "is named Total, but totals are worked out and not given"
   }
 
