@@ -8,14 +8,16 @@ import system
 import ./comparison
 import ./explanation
 import ./layout
-import ./protection { Protected, protect }
+import ./protection { protect }
 import ./source
 
 // The public file only ever gets text that has passed the comparison with the old writer.
 claim before io.save(_, saved, _) { comparison.compare(new_text: saved) returned _ }
 
 // That text is made from the public sheets alone.
-claim before comparison.compare(_, tables, text) { text == public_text(tables) }
+claim before comparison.compare(_, tables, text) {
+  text == layout.document(tables.map(done => layout.table_text(done.public)))
+}
 
 // The old writer is given the text of the COUNTS file.
 claim before comparison.compare(counts_csv, _, _) {
@@ -111,10 +113,6 @@ fn save(out: Path, published: Str, private: Path, explained: Str) {
   io.save(out, published)
 }
 
-fn public_text(tables: [Protected]) -> Text {
-  layout.document(tables.map(done => layout.table_text(done.public)))
-}
-
 fn run(options: Options) {
   claim if succeeds { io.save returned _ }
 
@@ -131,7 +129,7 @@ fn run(options: Options) {
   }
 
   tables = sources.map(counted => protect(counted))
-  published = public_text(tables)
+  published = layout.document(tables.map(done => layout.table_text(done.public)))
   outcomes = comparison.compare(counts_csv, tables, published) catch e {
     fail Failure { stage: :comparing, message: e.message() }
   }
