@@ -12,7 +12,21 @@
    that, since neither is known exactly.
 4. **Do tables share students?** Each table is protected by itself. If two tables split the same
    students, a total that's hidden in one may be shown in the other. So totals are hidden only as a
-   last resort, and the explanation warns of each table that hides one.
+   last resort, and the explanation warns of each table that hides one. But there's no warning if
+   two tables share a school's counts, as a district's and its region's would. A row of 3, 40 and 41
+   can be `* * 41` in one and `* 40 *` in the other, and its total of 84 then gives the 3. To stop
+   that, the input would have to say which counts are the same.
+5. **Is a table ever published twice?** Each run chooses afresh, so correcting one count can move
+   the stars, and the two editions then leak as in question 4. To stop that, a run would have to be
+   given the earlier edition and keep its stars.
+6. **Might a reader know how cells are chosen?** We guard only against arithmetic, as the spec asks.
+   Someone who has this program can run it on every table that fits, and keep those that get the
+   same stars. Of the 28 that fit the rows 14 1 3, 14 18 4 and 3 16 5, only the true one does. That
+   gave away a small count in about 3% of 500 random tables of that size, with counts up to 20.
+   Guarding against it would take more stars, or a secret random choice among them.
+7. **Can a school or a category be the sum of others?** We assume not. Only the name Total is
+   refused, so "All students" is added up like any category. That doubles the totals, and can give
+   away a star. The alternative is a list of further names to refuse.
 
 ## Rules that must always hold
 1. No count of 1 to 4 students is ever published.

@@ -46,11 +46,17 @@ Only its owner can read private.txt. After a warning and the checksum of tables.
 The exit code is 1 if the comparison fails, 2 for bad input or options, and 3 if a file can't be
 saved. It's 101 if the chosen cells fail a check, which would be a bug. The explanation is saved
 first, so after a failure it may be newer than the tables, which its checksum shows. A table of
-25,000 schools and 20 categories takes about 4 seconds.
+25,000 schools and 20 categories takes about 5 seconds. Thousands of categories are slower: 5,000 of
+them for 20 schools can take half a minute.
 
 The old programs are in legacy/. `python3 legacy/old_writer.py tmp/counts.csv` prints the old output.
 
 ## How sure you can be
+Each table is protected by itself, against exact arithmetic on what it shows. A reader may still
+narrow a star to a range. They may even find its exact value, from another table or edition with the
+same students, or from knowing how cells are chosen or how large a total may be. NOTES.md has
+examples, and the open questions about them.
+
 Here a star *can be worked out* if it has the same value in every table that adds up, has the
 numbers that are shown, and has at least 1 behind each star. src/guessing.stet defines that.
 
@@ -69,7 +75,8 @@ numbers that are shown, and has at least 1 behind each star. src/guessing.stet d
   joining the lines into the file, are only tested.
 - The refusal of a bad name or count is the same whatever the count is. The refusal of an incomplete
   or oversized table quotes only names, and a failed comparison reports only its kind and a title.
-  No code prints but the help and the one error message.
+  The Stet code prints nothing but the help and one error message. Putting those refusals into that
+  message is only tested.
 
 **Checked on every run,** which saves nothing if a check fails. The search for cells to hide isn't
 proved. What's proved is that no table can skip these checks, and that one which passes has these
@@ -83,16 +90,12 @@ properties.
   same CSV file.
 
 **Only tested**
-- The search always finds cells that pass the checks, and each count that gets further stars could
-  have been worked out. A run checks that only of a table's first. Small tables are compared with a
-  brute-force guesser.
+- The search always finds cells that pass the checks, in time that grows with the number of schools.
+- Each small count gets further stars only if it could have been worked out, and then as few as
+  NOTES.md says. Small tables are compared with a brute-force guesser and a slow model.
 - Reading the CSV file. The comparison can't tell one small count from another, as both are stars.
 - No other error message quotes a count. Damaged files, which reach the CSV reader's errors too,
   have to get the same refusal with other counts in them.
 - The explanation's other wording, its file's permissions, the refusal to save over COUNTS, and
   saving when the disk fails.
 - The Python programs, and cutting each output into its tables to compare their bytes.
-
-Each table is protected by itself, against exact arithmetic on what it shows. A reader may still
-narrow a star to a range, or learn more from another table, from the limit on a total or from
-knowing how cells are chosen. NOTES.md has the open questions about that.
