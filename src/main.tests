@@ -154,3 +154,181 @@ test "whatever fails, a link never brings the explanation to the public name" wi
     expect (read_file("tables.txt") else "") == ""
   })
 }
+
+const warned = CommandResult {
+  stderr: "school-results: read the warnings in the explanation before you publish\n",
+}
+
+const district_and_region = """
+  table,school,category,count
+  North,Alder,Below,3
+  North,Alder,Meets,40
+  North,Alder,Exceeds,41
+  North,Birch,Below,12
+  North,Birch,Meets,20
+  North,Birch,Exceeds,30
+  Region,Alder,Below,3
+  Region,Alder,Meets,40
+  Region,Alder,Exceeds,41
+  Region,Birch,Below,12
+  Region,Birch,Meets,20
+  Region,Birch,Exceeds,30
+  Region,Cedar,Below,6
+  Region,Cedar,Meets,25
+  Region,Cedar,Exceeds,7
+  """
+
+test "a cell that another table shows for the same school is warned of" with scenarios {
+  with_tool(() => {
+    write_file("counts.csv", district_and_region)
+    result = run_command(command)
+    expect read_file("tables.txt") == """
+      North
+      School      Below      Meets    Exceeds      Total
+      ------  ---------  ---------  ---------  ---------
+      Alder           *          *         41         84
+      Birch           *          *         30         62
+      ------  ---------  ---------  ---------  ---------
+      Total          15         60         71        146
+      * Not shown, to protect small groups.
+
+      Region
+      School      Below      Meets    Exceeds      Total
+      ------  ---------  ---------  ---------  ---------
+      Alder           *         40          *         84
+      Birch          12         20         30         62
+      Cedar           *         25          *         38
+      ------  ---------  ---------  ---------  ---------
+      Total          21         85         78        184
+      * Not shown, to protect small groups.
+
+      """
+    expect read_file("why.txt") == """
+      PRIVATE. This gives the hidden counts, so don't publish it.
+      SHA-256 of the tables: d0b4c19df86525f036475ae6de475ba8502f57383f50b764329c769040577d17
+
+      North
+        Compared with the old writer: 3 more stars, and no other change.
+        Small counts:
+          Alder / Below = 3
+        Alder / Below is the only small count in its row. Hidden to protect it:
+          Alder / Meets = 40
+          Birch / Meets = 20
+          Birch / Below = 12
+        Warning: Alder / Meets is hidden here, but shown in Region.
+        Warning: Birch / Below is hidden here, but shown in Region.
+        Warning: Birch / Meets is hidden here, but shown in Region.
+
+      Region
+        Compared with the old writer: 3 more stars, and no other change.
+        Small counts:
+          Alder / Below = 3
+        Alder / Below is the only small count in its row. Hidden to protect it:
+          Alder / Exceeds = 41
+          Cedar / Exceeds = 7
+          Cedar / Below = 6
+        Warning: Alder / Exceeds is hidden here, but shown in North.
+
+      """
+    expect result == warned
+  })
+}
+
+test "a warning names the first table that shows the cell, in any category order" with scenarios {
+  input = """
+    table,school,category,count
+    East,Elm,Below,2
+    East,Elm,Meets,1
+    East,Birch,Below,12
+    East,Birch,Meets,55
+    Coast,Birch,Meets,55
+    Coast,Birch,Below,12
+    Coast,Fir,Meets,30
+    Coast,Fir,Below,9
+    Large schools,Birch,Below,12
+    Large schools,Birch,Meets,55
+    Large schools,Oak,Below,20
+    Large schools,Oak,Meets,70
+    """
+  with_tool(() => {
+    write_file("counts.csv", input)
+    expect run_command(command) == warned
+    expect read_file("why.txt") == """
+      PRIVATE. This gives the hidden counts, so don't publish it.
+      SHA-256 of the tables: 562d246d90d8308ab2f7d9f35058bc689088983bb01173dc730f16ba6dc770ab
+
+      East
+        Compared with the old writer: 3 more stars, and no other change.
+        Small counts:
+          Elm / Below = 2
+          Elm / Meets = 1
+          Elm / Total = 3
+        Elm / Below is the only small count in its column. Hidden to protect it:
+          Birch / Meets = 55
+          Birch / Below = 12
+        Elm / Total is the only small count in its column. Hidden to protect it:
+          Birch / Total = 67
+        Warning: a total is hidden. Check that no other table gives it away.
+        Warning: Birch / Below is hidden here, but shown in Coast.
+        Warning: Birch / Meets is hidden here, but shown in Coast.
+        Warning: Birch / Total is hidden here, but shown in Coast.
+
+      Coast
+        Compared with the old writer: the same bytes.
+        Nothing is hidden.
+
+      Large schools
+        Compared with the old writer: the same bytes.
+        Nothing is hidden.
+
+      """
+  })
+}
+
+test "a school with other counts isn't the same school" with scenarios {
+  input = """
+    table,school,category,count
+    Reading,Alder,Below,3
+    Reading,Alder,Meets,40
+    Reading,Alder,Exceeds,41
+    Reading,Birch,Below,12
+    Reading,Birch,Meets,20
+    Reading,Birch,Exceeds,30
+    Math,Alder,Below,3
+    Math,Alder,Meets,41
+    Math,Alder,Exceeds,40
+    Math,Birch,Below,12
+    Math,Birch,Meets,21
+    Math,Birch,Exceeds,29
+    Math,Cedar,Below,6
+    Math,Cedar,Meets,25
+    Math,Cedar,Exceeds,7
+    """
+  with_tool(() => {
+    write_file("counts.csv", input)
+    expect run_command(command) == CommandResult {}
+    expect read_file("why.txt") == """
+      PRIVATE. This gives the hidden counts, so don't publish it.
+      SHA-256 of the tables: d9c4f1138ba0a5740dc8baf045d4a6d034ab57a13dcd6ae0e769820cbc79dda9
+
+      Reading
+        Compared with the old writer: 3 more stars, and no other change.
+        Small counts:
+          Alder / Below = 3
+        Alder / Below is the only small count in its row. Hidden to protect it:
+          Alder / Meets = 40
+          Birch / Meets = 20
+          Birch / Below = 12
+
+      Math
+        Compared with the old writer: 3 more stars, and no other change.
+        Small counts:
+          Alder / Below = 3
+        Alder / Below is the only small count in its row. Hidden to protect it:
+          Alder / Exceeds = 40
+          Cedar / Exceeds = 7
+          Cedar / Below = 6
+
+      """
+  })
+}
