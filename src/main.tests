@@ -1,7 +1,11 @@
 // These tests run the real main on a simulated machine.
 import file_details
+import random
 import server/scenarios { CommandResult, read_file, run_command, write_file }
+import ./counts { Count, Names, Table }
+import ./helpers { Group }
 import ./legacy { Legacy }
+import ./proofreader
 
 const counts_csv = """
   table,school,category,count
@@ -330,5 +334,62 @@ test "a school with other counts isn't the same school" with scenarios {
           Cedar / Below = 6
 
       """
+  })
+}
+
+fn draw_count(edit rng: random.Rng) -> Count { Group.all[rng.below(Group.all.size)].count }
+
+// Takes some of the `known` schools, in any order. Now and then it changes a name or a count, drops
+// a category or puts the counts under the wrong ones, to make a row that's only nearly the same.
+fn draw_table(edit rng: random.Rng, title: Text, known: [List<Count>]) -> Table {
+  var rows: List<Int> = [0, 1, 2, 3], columns: List<Int> = [0, 1, 2]
+  rng.shuffle(edit rows)
+  rng.shuffle(edit columns)
+  rows.truncate(rng.between(1, 4))
+  if rng.below(8) == 0 { columns.truncate(rng.between(1, 2)) }
+
+  var schools = rows.map(r => "S{r}"), categories = columns.map(c => "c{c}")
+  var cells = rows.map(r => columns.map(c => known[r][c]))
+  match rng.below(10) {
+    0 => schools[0] = "Other"
+    1 => categories[0] = "other"
+    2 => cells[0][0] += 1
+    3 => cells[0].reverse()
+    else => {}
+  }
+
+  Table.of(Names { title, schools, categories }, cells) else panic("a test's totals fit")
+}
+
+fn csv_of(tables: [Table]) -> Text {
+  var text = "table,school,category,count\n"
+  for drawn in tables {
+    for r, school in drawn.names.schools {
+      for c, category in drawn.names.categories {
+        text.add("{drawn.names.title},{school},{category},{drawn.figures[r][c]}\n")
+      }
+    }
+  }
+
+  text
+}
+
+test "a run warns of just what a proofreader would, and says so once" (seed: u64) with scenarios {
+  set_time_limit(120s)
+  var rng = random.new(seed)
+  known = List.filled_by(4, _ => List.filled_by(3, _ => draw_count(edit rng)))
+  tables = List.filled_by(rng.between(1, 12), at => draw_table(edit rng, "T{at}", known))
+  with_tool(() => {
+    write_file("counts.csv", csv_of(tables))
+    result = run_command(command)
+    owed = proofreader.warnings(tables, read_file("tables.txt") else "")
+    why = read_file("why.txt") else ""
+    for at, section in why.split_text("\n\n").list()[1..] {
+      lines = section.lines().map(line => copy line)
+      first = lines.find_where(line => line.contains("Warning") and not line.contains("a total"))
+      expect lines[(first else lines.size)..] == owed[at]
+    }
+
+    expect result == if owed.all(lines => lines.is_empty()) { CommandResult {} } else { warned }
   })
 }
