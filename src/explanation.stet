@@ -3,6 +3,7 @@ import codec
 import sha256
 import ./comparison { Outcome }
 import ./counts { Cell, Table }
+import ./overlap { Warning }
 import ./protection { Protected }
 
 fn cell_name(source: Table, cell: Cell) -> Text {
@@ -99,18 +100,32 @@ fn line_text(source: Table, line: Line) -> Text {
   }
 }
 
-fn table_text(done: Protected, outcome: Outcome) -> Text {
+table warning_text(warning: Warning) -> Text {
+  :shown_elsewhere(school, column, title) => "{school} / {column} is hidden here, but shown in {title}"
+}
+
+fn table_text(done: Protected, outcome: Outcome, warnings: [Warning]) -> Text {
   source = done.source
   heading = "{source.names.title}\n  Compared with the old writer: {comparison_text(outcome)}.\n"
-  heading + lines(done).map(line => line_text(source, line)).join("")
+  heading
+    + lines(done).map(line => line_text(source, line)).join("")
+    + warnings.map(warning => "  Warning: {warning_text(warning)}.\n").join("")
 }
 
 // The checksum shows whether an explanation belongs to a given file of tables.
-pub fn text(tables: [Protected], outcomes: [Outcome], published: Str) -> Text {
-  require outcomes.size == tables.size
+pub fn text(
+  tables: [Protected],
+  outcomes: [Outcome],
+  warnings: [List<Warning>],
+  published: Str,
+) -> Text {
+  require outcomes.size == tables.size, warnings.size == tables.size
 
   var report = "PRIVATE. This gives the hidden counts, so don't publish it.\n"
   report.add("SHA-256 of the tables: {codec.hex(sha256.sha256(published))}\n")
-  for at, done in tables { report.add("\n{table_text(done, outcomes[at])}") }
+  for at, done in tables {
+    report.add("\n{table_text(done, outcomes[at], warnings[at])}")
+  }
+
   report
 }

@@ -8,6 +8,7 @@ import system
 import ./comparison
 import ./explanation
 import ./layout
+import ./overlap
 import ./protection { protect }
 import ./source
 
@@ -32,13 +33,13 @@ claim before io.save(path, _, _) {
 }
 
 claim before io.save(_, saved, _) {
-  any explanation.text(_, _, published) returned explained {
+  any explanation.text(_, _, _, published) returned explained {
     published.bytes == saved and any io.save_private(_, kept) returned _ { kept == explained.bytes }
   }
 }
 
 // The explanation is of the tables that were compared.
-claim before explanation.text(tables, outcomes, published) {
+claim before explanation.text(tables, outcomes, _, published) {
   any comparison.compare(_, compared, text) returned found {
     compared == tables and text == published and found == outcomes
   }
@@ -113,7 +114,8 @@ fn save(out: Path, published: Str, private: Path, explained: Str) {
   io.save(out, published)
 }
 
-fn run(options: Options) {
+// Returns whether any students seem to appear twice.
+fn run(options: Options) -> Bool {
   claim if succeeds { io.save returned _ }
 
   (input, out, private) = (options.counts.path(), options.out.path(), options.explanation.path())
@@ -134,17 +136,21 @@ fn run(options: Options) {
     fail Failure { stage: :comparing, message: e.message() }
   }
 
-  explained = explanation.text(tables, outcomes, published)
+  warnings = overlap.warnings(tables)
+  explained = explanation.text(tables, outcomes, warnings, published)
   save(out, published, private, explained) catch io.Error(e) {
     fail Failure { stage: :saving, message: "{e}" }
   }
+
+  warnings.any(found => not found.is_empty())
 }
 
 fn main() -> u8 {
   options = cli.read<Options>("school-results") catch e { return cli.report(e) }
-  run(options) catch e {
+  has_overlap = run(options) catch e {
     return io.report(e.stage.exit_code, "school-results: {system.unquoted_line(e.message)}")
   }
 
-  0
+  if not has_overlap { return 0 }
+  io.report(0, "school-results: read the warnings in the explanation before you publish")
 }

@@ -337,6 +337,14 @@ test "a school with other counts isn't the same school" with scenarios {
   })
 }
 
+test "a run that fails doesn't ask for its warnings to be read" with scenarios {
+  with_tool(() => {
+    write_file("counts.csv", district_and_region)
+    expect run_command("counts.csv --out no/tables.txt --explanation why.txt")
+      == refused(3, `"no/tables.txt": no such file or folder`)
+  })
+}
+
 fn draw_count(edit rng: random.Rng) -> Count { Group.all[rng.below(Group.all.size)].count }
 
 // Takes some of the `known` schools, in any order. Now and then it changes a name or a count, drops

@@ -80,3 +80,11 @@ for row in varied_table:
     row[random.randrange(20)] = 3
 for figures, cells in publish([varied_table]):
     check_cells(figures, cells)
+
+# One school is in every table, and only the last of them shows its second count.
+regions = [[[3, 40, 41], [12, 20, 30 + t]] for t in range(20_000)]
+regions.append([[3, 40, 41], [12, 900, 5]])
+for figures, cells in publish(regions):
+    check_cells(figures, cells)
+warning = "  Warning: S0 / c1 is hidden here, but shown in T20000.\n"
+assert Path("why.txt").read_text().count(warning) == 20_000
