@@ -401,3 +401,106 @@ test "a run warns of just what a proofreader would, and says so once" (seed: u64
     expect result == if owed.all(lines => lines.is_empty()) { CommandResult {} } else { warned }
   })
 }
+
+test "a category that's the sum of the others is warned of" with scenarios {
+  input = """
+    table,school,category,count
+    Reading,Alder,Girls,3
+    Reading,Alder,Boys,40
+    Reading,Alder,All students,43
+    Reading,Birch,Girls,12
+    Reading,Birch,Boys,55
+    Reading,Birch,All students,67
+    """
+  with_tool(() => {
+    write_file("counts.csv", input)
+    expect run_command(command) == warned
+    expect read_file("why.txt") == """
+      PRIVATE. This gives the hidden counts, so don't publish it.
+      SHA-256 of the tables: 7247ef0c2dd3a4a8f11b66e7d2839f8a49fc2a804abfb4e760b0cc8485bbbe73
+
+      Reading
+        Compared with the old writer: 3 more stars, and no other change.
+        Small counts:
+          Alder / Girls = 3
+        Alder / Girls is the only small count in its row. Hidden to protect it:
+          Alder / Boys = 40
+          Birch / Boys = 55
+          Birch / Girls = 12
+        Warning: All students is the sum of the other categories, so students may be counted twice.
+
+      """
+  })
+}
+
+test "sums are warned of even if nothing is hidden, and the category's comes first" with scenarios {
+  input = """
+    table,school,category,count
+    Reading,District,All,115
+    Reading,District,Girls,20
+    Reading,District,Boys,95
+    Reading,Alder,All,48
+    Reading,Alder,Girls,8
+    Reading,Alder,Boys,40
+    Reading,Birch,All,67
+    Reading,Birch,Girls,12
+    Reading,Birch,Boys,55
+    """
+  with_tool(() => {
+    write_file("counts.csv", input)
+    expect run_command(command) == warned
+    expect read_file("why.txt") == """
+      PRIVATE. This gives the hidden counts, so don't publish it.
+      SHA-256 of the tables: 57220d327a49aa878d1cfd3a10d3777ab85119b68ba2baaf72b50c29d5cb6e76
+
+      Reading
+        Compared with the old writer: the same bytes.
+        Nothing is hidden.
+        Warning: All is the sum of the other categories, so students may be counted twice.
+        Warning: District is the sum of the other schools, so students may be counted twice.
+
+      """
+  })
+}
+
+test "one school, an even split and a near miss aren't taken for sums" with scenarios {
+  input = """
+    table,school,category,count
+    One school,Alder,Below,10
+    One school,Alder,Meets,20
+    One school,Alder,Exceeds,30
+    Even split,Birch,Below,0
+    Even split,Birch,Meets,12
+    Even split,Birch,Exceeds,12
+    Even split,Cedar,Below,0
+    Even split,Cedar,Meets,7
+    Even split,Cedar,Exceeds,7
+    Near miss,Elm,Below,10
+    Near miss,Elm,Meets,20
+    Near miss,Elm,Exceeds,30
+    Near miss,Fir,Below,5
+    Near miss,Fir,Meets,6
+    Near miss,Fir,Exceeds,12
+    """
+  with_tool(() => {
+    write_file("counts.csv", input)
+    expect run_command(command) == CommandResult {}
+    expect read_file("why.txt") == """
+      PRIVATE. This gives the hidden counts, so don't publish it.
+      SHA-256 of the tables: 5f174a35c7d6ef01af9e961c4594eeaa9df1f63ebb943e89191520dd244fa83b
+
+      One school
+        Compared with the old writer: the same bytes.
+        Nothing is hidden.
+
+      Even split
+        Compared with the old writer: the same bytes.
+        Nothing is hidden.
+
+      Near miss
+        Compared with the old writer: the same bytes.
+        Nothing is hidden.
+
+      """
+  })
+}
