@@ -347,6 +347,21 @@ test "a run that fails doesn't ask for its warnings to be read" with scenarios {
 
 fn draw_count(edit rng: random.Rng) -> Count { Group.all[rng.below(Group.all.size)].count }
 
+// Four schools' counts in three categories. The first category and the first school may be sums.
+fn draw_schools(edit rng: random.Rng) -> List<List<Count>> {
+  var rows = List.filled_by(4, _ => List.filled_by(3, _ => draw_count(edit rng)))
+  if rng.below(2) == 0 {
+    for edit row in rows { row[0] = row[1] + row[2] }
+  }
+
+  if rng.below(2) == 0 {
+    last = rng.between(1, 3)
+    rows[0] = List.filled_by(3, c => Count(rows[1..last + 1].sum(row => row[c])))
+  }
+
+  rows
+}
+
 // Takes some of the `known` schools, in any order. Now and then it changes a name or a count, drops
 // a category or puts the counts under the wrong ones, to make a row that's only nearly the same.
 fn draw_table(edit rng: random.Rng, title: Text, known: [List<Count>]) -> Table {
@@ -385,7 +400,7 @@ fn csv_of(tables: [Table]) -> Text {
 test "a run warns of just what a proofreader would, and says so once" (seed: u64) with scenarios {
   set_time_limit(120s)
   var rng = random.new(seed)
-  known = List.filled_by(4, _ => List.filled_by(3, _ => draw_count(edit rng)))
+  known = draw_schools(edit rng)
   tables = List.filled_by(rng.between(1, 12), at => draw_table(edit rng, "T{at}", known))
   with_tool(() => {
     write_file("counts.csv", csv_of(tables))

@@ -44,9 +44,29 @@ fn shown_elsewhere(page: Page, pages: [Page]) -> List<Text> {
   lines
 }
 
+// The names in `parts` whose count is the sum of the other parts', in each of the `places`.
+fn sums(parts: [Text], places: [Text], count: fn(Text, Text) -> Int) -> List<Text> {
+  parts.filter(part => {
+    others = parts.filter(other => other != part)
+    parts.size >= 2
+      and places.size >= 2
+      and others.count(other => places.any(place => count(other, place) > 0)) >= 2
+      and places.all(place => count(part, place) == others.sum(other => count(other, place)))
+  })
+}
+
+fn counted_twice(page: Page) -> List<Text> {
+  (schools, categories) = (page.source.names.schools, page.source.names.categories)
+  ending = "so students may be counted twice."
+  sums(categories, schools, (category, school) => page.counts[(school, category)])
+      .map(name => "  Warning: {name} is the sum of the other categories, {ending}")
+    + sums(schools, categories, (school, category) => page.counts[(school, category)])
+      .map(name => "  Warning: {name} is the sum of the other schools, {ending}")
+}
+
 // Returns the lines that each table's part of the explanation has to end with.
 pub fn warnings(sources: [Table], published: Str) -> List<List<Text>> {
   texts = published.split_text("\n\n").list()
   pages = List.filled_by(sources.size, at => Page.of(sources[at], texts[at]))
-  pages.map(page => shown_elsewhere(page, pages))
+  pages.map(page => counted_twice(page) + shown_elsewhere(page, pages))
 }
