@@ -100,8 +100,15 @@ fn line_text(source: Table, line: Line) -> Text {
   }
 }
 
-table warning_text(warning: Warning) -> Text {
-  :shown_elsewhere(school, column, title) => "{school} / {column} is hidden here, but shown in {title}"
+fn warning_text(warning: Warning) -> Text {
+  risk = "so students may be counted twice"
+  match warning {
+    :summed_category(name) => "  Warning: {name} is the sum of the other categories, {risk}.\n"
+    :summed_school(name) => "  Warning: {name} is the sum of the other schools, {risk}.\n"
+    :shown_elsewhere(school, column, title) => {
+      "  Warning: {school} / {column} is hidden here, but shown in {title}.\n"
+    }
+  }
 }
 
 fn table_text(done: Protected, outcome: Outcome, warnings: [Warning]) -> Text {
@@ -109,7 +116,7 @@ fn table_text(done: Protected, outcome: Outcome, warnings: [Warning]) -> Text {
   heading = "{source.names.title}\n  Compared with the old writer: {comparison_text(outcome)}.\n"
   heading
     + lines(done).map(line => line_text(source, line)).join("")
-    + warnings.map(warning => "  Warning: {warning_text(warning)}.\n").join("")
+    + warnings.map(warning => warning_text(warning)).join("")
 }
 
 // The checksum shows whether an explanation belongs to a given file of tables.

@@ -4,7 +4,40 @@ import ./counts { Count, Table }
 import ./protection { Protected }
 
 // It holds only names, so its text can't quote a count.
-pub type Warning = shown_elsewhere(school: Text, column: Text, title: Text)
+pub type Warning =
+  | summed_category(Text)
+  | summed_school(Text)
+  | shown_elsewhere(school: Text, column: Text, title: Text)
+
+// The sum of the others is half of each total. It takes three with students, itself included, since
+// two would only be an even split. So a table has at most one such category, and one such school.
+fn summed_category(source: Table) -> Size? {
+  (height, width) = (source.names.schools.size, source.names.categories.size)
+  (rows, totals) = (source.figures[..height], source.figures[height][..width])
+  if height < 2 or totals.count(total => total > 0) < 3 { return none }
+
+  for c in 0..width {
+    if rows.all(row => 2 * row[c] == row[width]) { return c }
+  }
+
+  none
+}
+
+fn summed_school(source: Table) -> Size? {
+  (height, width) = (source.names.schools.size, source.names.categories.size)
+  (rows, totals) = (source.figures[..height], source.figures[height][..width])
+  if width < 2 or rows.count(row => row[width] > 0) < 3 { return none }
+
+  rows.find_where(row => every c, total in totals { 2 * row[c] == total })
+}
+
+fn sums(source: Table) -> List<Warning> {
+  names = source.names
+  var found = List<Warning>()
+  if summed_category(source) is some(c) { found.push(:summed_category(names.categories[c])) }
+  if summed_school(source) is some(r) { found.push(:summed_school(names.schools[r])) }
+  found
+}
 
 // Two rows are the same school if these are equal. The counts are sorted by their categories.
 data School { name: Text, counts: List<(Text, Count)> }
@@ -52,5 +85,5 @@ fn shown_elsewhere(done: Protected, tables: [Protected], showings: Showings) -> 
 // Returns each table's warnings, in the order in which they're written.
 pub fn warnings(tables: [Protected]) -> List<List<Warning>> {
   showings = first_showings(tables)
-  tables.map(done => shown_elsewhere(done, tables, showings))
+  tables.map(done => sums(done.source) + shown_elsewhere(done, tables, showings))
 }
