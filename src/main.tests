@@ -519,3 +519,18 @@ test "one school, an even split and a near miss aren't taken for sums" with scen
       """
   })
 }
+
+test "a long note doesn't stop the run" with scenarios {
+  input = """
+    table,school,category,count,note
+    Reading,Alder,Below,3,{"x".repeat(131_073)}
+    Reading,Alder,Meets,40,
+    Reading,Birch,Below,12,
+    Reading,Birch,Meets,55,
+    """
+  with_tool(() => {
+    write_file("counts.csv", input)
+    expect run_command(command) == CommandResult {}
+    expect read_file("tables.txt") == published.cut_text("\nMaths").0
+  })
+}
