@@ -1,4 +1,5 @@
 // These tests run the real main on a simulated machine.
+import csv
 import file_details
 import random
 import server/scenarios { CommandResult, read_file, run_command, write_file }
@@ -532,5 +533,43 @@ test "a long note doesn't stop the run" with scenarios {
     write_file("counts.csv", input)
     expect run_command(command) == CommandResult {}
     expect read_file("tables.txt") == published.cut_text("\nMaths").0
+  })
+}
+
+// What one CSV reader might treat differently from another.
+const note_pieces: List<Text> = [
+  "x",
+  "7",
+  " ",
+  ",",
+  "\"",
+  "\n",
+  "\r",
+  "\r\n",
+  "\u{0}",
+  "学",
+  "\u{2028}",
+]
+
+fn draw_note(edit rng: random.Rng) -> Text {
+  pieces = List.filled_by(rng.below(4), _ => copy note_pieces[rng.below(note_pieces.size)])
+  pieces.join("").repeat(1 << rng.below(19))
+}
+
+test "another column changes nothing, whatever is in it or its heading" (seed: u64) with scenarios {
+  set_time_limit(120s)
+  var rng = random.new(seed), out = csv.Writer.for_programs(',')
+  position = rng.between(0, 4)
+  for line in counts_csv.lines() {
+    var cells = line.split(',').map(cell => copy cell)
+    cells.insert(position, draw_note(edit rng))
+    out.write_row(cells)
+  }
+
+  input = out.take_text()
+  with_tool(() => {
+    write_file("counts.csv", input)
+    expect run_command(command) == CommandResult {}
+    expect read_file("tables.txt") == published and read_file("why.txt") == explained
   })
 }
