@@ -1,7 +1,13 @@
 """Answers the port in legacy.stet, with the old programs as they are."""
+import csv
+import sys
+
 import old_reader
 import old_writer
 from stet import Names, Reading
+
+# By default Python refuses a long cell, even in a column that the old writer ignores.
+csv.field_size_limit(sys.maxsize)
 
 
 def write(counts_csv):
