@@ -1,7 +1,9 @@
 // Looks for students who seem to appear twice. Each table is protected by itself, so these are only
 // warned of, and no star moves.
-import ./counts { Count, Table }
+import ./counts { Cell, Count, Table }
 import ./protection { Protected }
+
+part overlap_rules, proofs/overlap
 
 // It holds only names, so its text can't quote a count.
 pub type Warning =
@@ -9,33 +11,46 @@ pub type Warning =
   | summed_school(Text)
   | shown_elsewhere(school: Text, column: Text, title: Text)
 
-// The sum of the others is half of each total. It takes three with students, itself included, since
-// two would only be an even split. So a table has at most one such category, and one such school.
-fn summed_category(source: Table) -> Size? {
-  (height, width) = (source.names.schools.size, source.names.categories.size)
-  (rows, totals) = (source.figures[..height], source.figures[height][..width])
-  if height < 2 or totals.count(total => total > 0) < 3 { return none }
+// The sum of the others is half of each total. Two of them have to have students, or it would only
+// be an even split.
+fn summed_categories(source: Table) -> List<Warning> {
+  claim result == owed_for_categories(source, source.names.categories.size)
 
-  for c in 0..width {
-    if rows.all(row => 2 * row[c] == row[width]) { return c }
+  (height, width) = (source.names.schools.size, source.names.categories.size)
+  if height < 2 { return [] }
+
+  (rows, totals) = (source.figures[..height], source.figures[height][..width])
+  with_students = totals.count(total => total > 0)
+  var found = List<Warning>()
+  for c, name in source.names.categories {
+    invariant found == owed_for_categories(source, c)
+
+    proof category_is_half(source, c)
+    if with_students - Int(totals[c] > 0) >= 2 and rows.all(row => 2 * row[c] == row[width]) {
+      found.push(:summed_category(name))
+    }
   }
 
-  none
+  found
 }
 
-fn summed_school(source: Table) -> Size? {
+fn summed_schools(source: Table) -> List<Warning> {
+  claim result == owed_for_schools(source, source.names.schools.size)
+
   (height, width) = (source.names.schools.size, source.names.categories.size)
+  if width < 2 { return [] }
+
   (rows, totals) = (source.figures[..height], source.figures[height][..width])
-  if width < 2 or rows.count(row => row[width] > 0) < 3 { return none }
-
-  rows.find_where(row => every c, total in totals { 2 * row[c] == total })
-}
-
-fn sums(source: Table) -> List<Warning> {
-  names = source.names
+  with_students = rows.count(row => row[width] > 0)
   var found = List<Warning>()
-  if summed_category(source) is some(c) { found.push(:summed_category(names.categories[c])) }
-  if summed_school(source) is some(r) { found.push(:summed_school(names.schools[r])) }
+  for r, name in source.names.schools {
+    invariant found == owed_for_schools(source, r)
+
+    proof school_is_half(source, r)
+    is_half = every c, total in totals { 2 * rows[r][c] == total }
+    if with_students - Int(rows[r][width] > 0) >= 2 and is_half { found.push(:summed_school(name)) }
+  }
+
   found
 }
 
@@ -43,6 +58,8 @@ fn sums(source: Table) -> List<Warning> {
 data School { name: Text, counts: List<(Text, Count)> }
 
 fn School.of(source: Table, row: Size) -> School {
+  claim result == key(source, row)
+
   categories = source.names.categories
   var counts = List.filled_by(categories.size, c => (copy categories[c], source.figures[row][c]))
   counts.sort()
@@ -53,26 +70,60 @@ fn School.of(source: Table, row: Size) -> School {
 type Showings = Map<School, Map<Text, Size>>
 
 fn first_showings(tables: [Protected]) -> Showings {
+  claim is_index_of(result, tables)
+
   var showings = Showings()
   for at, done in tables {
-    columns = done.source.names.columns()
-    for row in 0..done.source.names.schools.size {
-      edit shown = showings.get_or_insert(School.of(done.source, row), Map())
-      for c, cell in done.public.cells[row] {
-        if cell is not none and not shown.has(columns[c]) { shown[columns[c]] = at }
-      }
-    }
+    invariant is_index_of(showings, tables[..at])
+
+    add_table(edit showings, done, at)
   }
 
   showings
 }
 
+fn add_table(edit showings: Showings, done: Protected, at: Size) {
+  claim adds_rows(old showings, showings, done, done.source.names.schools.size, at)
+
+  columns = done.source.names.columns()
+  for row in 0..done.source.names.schools.size {
+    invariant adds_rows(old showings, showings, done, row, at)
+
+    edit shown = showings.get_or_insert(School.of(done.source, row), Map())
+    add_row(edit shown, columns, done.public.cells[row], at)
+  }
+}
+
+fn add_row(edit shown: Map<Text, Size>, columns: [Text], cells: [Count?], at: Size) {
+  require columns.size == cells.size
+
+  claim every column: Text {
+    is_new = not (old shown).has(column) and row_shows(columns, cells, column)
+    shown.get(column) == if is_new { some(at) } else { (old shown).get(column) }
+  }
+
+  for c, cell in cells {
+    if cell is not none and not shown.has(columns[c]) { shown[columns[c]] = at }
+  }
+}
+
 fn shown_elsewhere(done: Protected, tables: [Protected], showings: Showings) -> List<Warning> {
+  proved require is_index_of(showings, tables)
+
+  claim result == owed_for_rows(done, tables, done.source.names.schools.size)
+
   columns = done.source.names.columns()
   var found = List<Warning>()
   for row, school in done.source.names.schools {
+    invariant found == owed_for_rows(done, tables, row)
+
     shown = showings[School.of(done.source, row)]
     for c, cell in done.public.cells[row] {
+      invariant found
+        == owed_for_rows(done, tables, row)
+          + range_list(0, c).flat_map(d => owed_for_cell(done, tables, row, d))
+
+      proof index_agrees(showings, tables, done.source, row, columns[c])
       if cell is none and shown.get(columns[c]) is some(at) {
         found.push(:shown_elsewhere(school, columns[c], tables[at].source.names.title))
       }
@@ -84,6 +135,38 @@ fn shown_elsewhere(done: Protected, tables: [Protected], showings: Showings) -> 
 
 // Returns each table's warnings, in the order in which they're written.
 pub fn warnings(tables: [Protected]) -> List<List<Warning>> {
+  claim result.size == tables.size and every at, done in tables { result[at] == owed(done, tables) }
+
   showings = first_showings(tables)
-  tables.map(done => sums(done.source) + shown_elsewhere(done, tables, showings))
+  tables.map(done => {
+    summed_categories(done.source)
+      + summed_schools(done.source)
+      + shown_elsewhere(done, tables, showings)
+  })
+}
+
+// Whenever one table shows a cell that another hides for the same school, the owner is warned.
+pub proof fn no_shown_star_is_missed(
+  tables: [Protected],
+  at: Size,
+  hidden: Cell,
+  other: Protected,
+  shown: Cell,
+) {
+  require at < tables.size, tables.has(other)
+  require is_same_school(tables[at].source, hidden.row, other.source, shown.row)
+  require tables[at].public.hides(hidden), other.source.has(shown), not other.public.hides(shown)
+  require headings(tables[at].source)[hidden.column] == headings(other.source)[shown.column]
+
+  spec done = tables[at]
+  spec school = done.source.names.schools[hidden.row]
+  spec column = headings(done.source)[hidden.column]
+  claim if warnings(tables) returns found {
+    any named in tables {
+      found[at].has(:shown_elsewhere(school, column, named.source.names.title))
+    }
+  }
+
+  prove shows(other, done.source, hidden.row, column)
+  cell_is_listed(done, tables, hidden.row, hidden.column)
 }
