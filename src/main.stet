@@ -45,6 +45,11 @@ claim before explanation.text(tables, outcomes, _, published) {
   }
 }
 
+// It's given the warnings that were found in those tables.
+claim before explanation.text(tables, _, warnings, _) {
+  any overlap.warnings(searched) returned found { searched == tables and found == warnings }
+}
+
 // The explanation is saved at --explanation, and only once that's been found not to be --out.
 claim before io.save_private(path, saved) {
   any cli.read<Options>(_, _, _, _, _) returned options {
@@ -60,6 +65,11 @@ claim never uses files except [files.read, io.save, io.save_private]
 claim never uses Stdout except [cli.read, cli.report]
 claim never uses Log except [cli.report, io.report]
 claim before io.report(_, _) { not io.report called }
+
+// The only message of a run that succeeds has fixed words, and comes after the tables are saved.
+claim before io.report(code, message) {
+  if code == 0 { io.save returned _ and message == notice }
+}
 
 // Writes tables of student counts, with small groups hidden.
 data Options {
@@ -80,6 +90,7 @@ table Stage | exit_code: u8 {
 
 data Failure { stage: Stage, message: Text }
 
+const notice: LogLine = "school-results: read the warnings in the explanation before you publish"
 const shared_file = "COUNTS, --out and --explanation have to be three different files"
 
 // `is_within` also compares files that don't exist yet.
@@ -146,11 +157,17 @@ fn run(options: Options) -> Bool {
 }
 
 fn main() -> u8 {
+  // A run that saves its tables exits with 0, and speaks exactly if one of them has a warning.
+  claim not io.save returned _ or result == 0
+  claim not io.save returned _ or any overlap.warnings(_) returned found {
+    (io.report called) == any warnings in found { warnings.size > 0 }
+  }
+
   options = cli.read<Options>("school-results") catch e { return cli.report(e) }
   has_overlap = run(options) catch e {
     return io.report(e.stage.exit_code, "school-results: {system.unquoted_line(e.message)}")
   }
 
   if not has_overlap { return 0 }
-  io.report(0, "school-results: read the warnings in the explanation before you publish")
+  io.report(0, notice)
 }
