@@ -50,12 +50,55 @@ first, so after a failure it may be newer than the tables, which its checksum sh
 them for 20 schools can take half a minute.
 
 The old programs are in legacy/. `python3 legacy/old_writer.py tmp/counts.csv` prints the old output.
+Run by itself, it refuses a cell of over 131,072 characters. This command lifts that limit for it.
+
+## When students appear twice
+The input can't say which students are the same, so two rules guess. They move no star, and only add
+lines to a table's explanation. A run with any such line saves both files, exits with 0, and prints
+this on standard error, so keep that stream out of what you publish:
+
+    school-results: read the warnings in the explanation before you publish
+
+Any other successful run is silent, even if its explanation warns that a total is hidden. Either rule
+can be set off by counts that agree by chance.
+
+**A school in two tables.** Two rows are the same school if they have the same name, the same
+categories in any order, and the same count in each. If one table has `* * 41` and the other
+`* 40 *`, the total of 84 gives away the 3. So each cell of a school's row, its total included, that
+one table hides and another shows gets a line:
+
+    Warning: Alder / Meets is hidden here, but shown in Region.
+
+This rule misses:
+- A school or category that's spelled differently, a row that differs in any count, and tables that
+  split the same students into other categories, or more of them.
+- The Total row, which is no school, even if it's a row of another table.
+- Subtracting one table's totals from another's. If a region is a district and one more school, that
+  gives the school's counts, even when both tables hide the same cells.
+- Tables in another file or an earlier edition.
+
+**A sum under another name.** A table with at least two schools and two categories is checked for a
+category whose count in every school is the sum of the other categories', of which at least two have
+students. It's checked likewise for a school. The published totals count such students twice, and
+the sum can give away a star.
+
+    Warning: All students is the sum of the other categories, so students may be counted twice.
+    Warning: District is the sum of the other schools, so students may be counted twice.
+
+This rule misses:
+- A sum of only some of the others, such as "Meets or exceeds" beside Below, Meets and Exceeds, or
+  the subtotals of two districts. It also misses groups that partly overlap.
+- A sum that's off anywhere, even by one student.
+- A sum of which only one part has students, and any sum in a table of one school or one category.
 
 ## How sure you can be
 Each table is protected by itself, against exact arithmetic on what it shows. A reader may still
-narrow a star to a range. They may even find its exact value, from another table or edition with the
-same students, or from knowing how cells are chosen or how large a total may be. NOTES.md has
-examples, and the open questions about them.
+narrow a star to a range. They may even find its exact value:
+- From students who appear twice, whether or not you were warned.
+- From another edition. Each run stands alone, so correcting one count can move the stars.
+- From knowing how cells are chosen. Running this program on every table that fits gave away a small
+  count in about 3% of 500 random tables of three schools and three categories.
+- From knowing how large a total may be, if a hidden one is at the limit of 999,999,999.
 
 Here a star *can be worked out* if it has the same value in every table that adds up, has the
 numbers that are shown, and has at least 1 behind each star. src/guessing.stet defines that.
@@ -71,12 +114,18 @@ numbers that are shown, and has at least 1 behind each star. src/guessing.stet d
   the system has said that this isn't the same file as `--out`. Nothing else is written. Another
   program that changes a link during the run isn't covered.
 - A table's explanation has one line for each star, with its true count, and no such line for a
-  visible cell. It has the warning exactly when a total is hidden. The names on those lines, and
+  visible cell. It warns of a hidden total exactly when there is one. The names on those lines, and
   joining the lines into the file, are only tested.
+- The warnings found for a table are exactly those that the two rules above call for, with the right
+  names and in order. So none is missed when one table shows a cell that another hides for the same
+  school. They hold only names, and are handed to the explanation. Writing them out as its lines is
+  only tested.
+- A run that saves its tables exits with 0. It then prints its one line if any such warning was
+  found, and otherwise nothing.
 - The refusal of a bad name or count is the same whatever the count is. The refusal of an incomplete
   or oversized table quotes only names, and a failed comparison reports only its kind and a title.
-  The Stet code prints nothing but the help and one error message. Putting those refusals into that
-  message is only tested.
+  The Stet code prints nothing but the help, or one error message, or that line about warnings.
+  Putting those refusals into the error message is only tested.
 
 **Checked on every run,** which saves nothing if a check fails. The search for cells to hide isn't
 proved. What's proved is that no table can skip these checks, and that one which passes has these
@@ -93,7 +142,9 @@ properties.
 - The search always finds cells that pass the checks, in time that grows with the number of schools.
 - Each small count gets further stars only if it could have been worked out, and then as few as
   NOTES.md says. Small tables are compared with a brute-force guesser and a slow model.
-- Reading the CSV file. The comparison can't tell one small count from another, as both are stars.
+- Looking for warnings stays quick when a school is in 20,000 tables.
+- Reading the CSV file, and that other columns change nothing, however long they are. The comparison
+  can't tell one small count from another, as both are stars.
 - No other error message quotes a count. Damaged files, which reach the CSV reader's errors too,
   have to get the same refusal with other counts in them.
 - The explanation's other wording, its file's permissions, the refusal to save over COUNTS, and
