@@ -1,15 +1,6 @@
 // Why the shortcuts in overlap.stet find just the warnings that are owed.
 part of overlap
 
-proof fn others_are_the_rest(parts: [Int], at: Int) {
-  require 0 <= at < parts.size
-
-  claim is_sum_of_others(parts, at) == (2 * parts[at] == parts.sum())
-  claim has_two_others(parts, at) == (parts.count(n => n > 0) - Int(parts[at] > 0) >= 2)
-
-  prove parts == parts[..at] + [parts[at]] + parts[at + 1..]
-}
-
 proof fn category_is_half(source: Table, c: Int) {
   require 0 <= c < source.names.categories.size
 
@@ -20,13 +11,6 @@ proof fn category_is_half(source: Table, c: Int) {
     == (rows.size >= 2
       and totals.count(total => total > 0) - Int(totals[c] > 0) >= 2
       and rows.all(row => 2 * row[c] == row[width]))
-
-  others_are_the_rest(totals, c)
-  prove every row in rows {
-    is_sum_of_others(row[..width], c) == (2 * row[c] == row[width])
-  } by {
-    others_are_the_rest(row[..width], c)
-  }
 }
 
 proof fn school_is_half(source: Table, r: Int) {
@@ -40,11 +24,8 @@ proof fn school_is_half(source: Table, r: Int) {
       and rows.count(row => row[width] > 0) - Int(rows[r][width] > 0) >= 2
       and every c in 0..width { 2 * rows[r][c] == totals[c] })
 
-  others_are_the_rest(column_of(source, width), r)
   prove every c in 0..width {
     is_sum_of_others(column_of(source, c), r) == (2 * rows[r][c] == totals[c])
-  } by {
-    others_are_the_rest(column_of(source, c), r)
   }
 }
 
