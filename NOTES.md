@@ -37,8 +37,8 @@ None.
   other name is refused for looking like a sum.
 - Other columns in the CSV file are ignored, however long their cells are.
 - An error message may quote names, but never what an old program said as it failed.
-- A new explanation file is first made empty, to see whether it's the public file by another name. So
-  a run that's refused for that, or that fails while saving, may leave an empty file.
+- A new explanation file is first made empty, to see whether it's the public file by another name.
+  So a run that's refused for that, or that fails while saving, may leave an empty file.
 - Small counts are protected in reading order. Each hides the fewest further totals, then the fewest
   cells, then the fewest students. That needn't give the fewest stars for the table as a whole.
 - A further hidden cell has the same star as a small count, so readers aren't told which is which.

@@ -49,8 +49,9 @@ first, so after a failure it may be newer than the tables, which its checksum sh
 25,000 schools and 20 categories takes about 5 seconds. Thousands of categories are slower: 5,000 of
 them for 20 schools can take half a minute.
 
-The old programs are in legacy/. `python3 legacy/old_writer.py tmp/counts.csv` prints the old output.
-Run by itself, it refuses a cell of over 131,072 characters. This command lifts that limit for it.
+The old programs are in legacy/. `python3 legacy/old_writer.py tmp/counts.csv` prints the old
+output. Run by itself, it refuses a cell of over 131,072 characters. This command lifts that limit
+for it.
 
 ## When students appear twice
 The input can't say which students are the same, so two rules guess. They move no star, and only add
@@ -59,8 +60,8 @@ this on standard error, so keep that stream out of what you publish:
 
     school-results: read the warnings in the explanation before you publish
 
-Any other successful run is silent, even if its explanation warns that a total is hidden. Either rule
-can be set off by counts that agree by chance.
+Any other successful run is silent, even if its explanation warns that a total is hidden. Either
+rule can be set off by counts that agree by chance.
 
 **A school in two tables.** Two rows are the same school if they have the same name, the same
 categories in any order, and the same count in each. If one table has `* * 41` and the other
