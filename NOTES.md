@@ -6,23 +6,30 @@ None.
 ## Rules that must always hold
 1. No count of 1 to 4 students is ever published.
 2. No row or column with a visible total has exactly one hidden cell.
-3. Nobody can work out a hidden number exactly by adding and subtracting the table's visible ones.
+3. Nobody can work out a hidden number exactly from all the published tables and the given sums.
 4. Every visible number equals the source count, or the sum of the source counts for a total.
 5. Padding never hints at a hidden number's size.
-6. A table that needs no extra hiding matches the old writer's bytes.
+6. A table that needs no extra hiding matches the old writer's bytes. Tables that sums join are
+   judged together, and get more stars if it would be slow to tell that they need none.
 7. The private explanation never ends up in the public file.
 8. Whenever one table shows a cell that another hides for the same school, the explanation of the
    one that hides it has a warning.
 9. A warning never changes or enters the published tables.
 10. No warning or message quotes a count.
+11. A table that's in no sum has the same published bytes as without `--sums`.
 
 ## Other rules
 - A small group is 1 to 4 students, in a total too, and 0 is shown.
 - A table needs extra hiding whenever a star has only one possible value, even if no row or column
   has exactly one. So two stars that add up to 2 need it. A narrow range is allowed, as when two add
   up to 3.
-- Each table is protected by itself. Students who appear twice only get the warnings in README.md.
-  Totals are hidden as a last resort, since another table may show them.
+- Tables that sums join, directly or through others, are protected together, and any other table by
+  itself. Students who appear twice in a way that no sum describes only get the warnings in
+  README.md. Totals are hidden as a last resort, since another table may show them.
+- The names in SUMS follow the rules for a table's name, so any of them may be Total.
+- Only a line whose `table` and `part` are the same makes a table its own part. Sums that lead round
+  in a circle are accepted if they add up, as when two tables are each given as the other's sum.
+- Saving an output over SUMS is refused, but SUMS may be the same file as COUNTS.
 - Each run stands alone. We guard against arithmetic, and not against a reader who knows how cells
   are chosen or how large a total may be.
 - A table's warnings come last in its explanation: a hidden total, a category that's a sum, a school
@@ -40,5 +47,6 @@ None.
 - A new explanation file is first made empty, to see whether it's the public file by another name.
   So a run that's refused for that, or that fails while saving, may leave an empty file.
 - Small counts are protected in reading order. Each hides the fewest further totals, then the fewest
-  cells, then the fewest students. That needn't give the fewest stars for the table as a whole.
+  cells, then the fewest students. That needn't give the fewest stars for the table as a whole. In
+  tables that sums join, that's counted over all of them, and is only an aim.
 - A further hidden cell has the same star as a small count, so readers aren't told which is which.
