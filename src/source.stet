@@ -1,7 +1,8 @@
-// Reads the department's CSV file, which has a line for each table, school and category. No message
-// here quotes a count, since messages end up in logs.
+// Reads the department's CSV files. COUNTS has a line for each table, school and category, and SUMS
+// has one for each part of a sum. No message here quotes a count, since messages end up in logs.
 import csv
 import ./counts { Count, Names, Table }
+import ./sums { Sum }
 
 pub data Invalid { message: Text }
 
@@ -19,7 +20,7 @@ fn name_problem(column: Str, name: Str) -> Str? {
   if name.is_blank() { return "is blank" }
   if name.char_list().any(char => char.is_unsafe_to_print()) { return "has a control character" }
   if name != name.trim() { return "begins or ends with a space" }
-  if column != "table" and reads_as_total(name) {
+  if column is "school" | "category" and reads_as_total(name) {
     return "is named Total, but totals are worked out and not given"
   }
 
@@ -113,4 +114,47 @@ pub fn read_tables(text: Str) -> List<Table> {
   drafts = read_drafts(text) catch csv.ParseError(e) { fail Invalid { message: "{e}" } }
   if drafts.is_empty() { fail Invalid { message: "there are no counts" } }
   drafts.map((title, draft) => draft.finish(title))
+}
+
+// Returns the position of the table that a line of SUMS names in this column.
+fn read_position(reader: csv.Reader, column: Str, positions: Map<Text, Size>) -> Size {
+  title = read_name(reader, column)
+  positions.get(title) else fail invalid_line(reader, "the counts have no table named {title}")
+}
+
+// Returns the parts of each sum, by its table's position and its `by`.
+fn read_parts(text: Str, tables: [Table]) -> Map<(Size, Text), Set<Size>> {
+  var positions = Map<Text, Size>()
+  for at, counted in tables { positions[counted.names.title] = at }
+
+  var parts = Map<(Size, Text), Set<Size>>(), reader = csv.named_reader(text, ',')
+  while reader.next() {
+    whole = read_position(reader, "table", positions)
+    split = read_name(reader, "by")
+    part = read_position(reader, "part", positions)
+    title = tables[part].names.title
+    if part == whole { fail invalid_line(reader, "{title} can't be its own part") }
+    if not parts.get_or_insert((whole, split), Set()).add(part) {
+      fail invalid_line(reader, "{title} is already a part of this sum")
+    }
+  }
+
+  parts
+}
+
+fn checked_sum(tables: [Table], whole: Size, split: Str, parts: Set<Size>) -> Sum {
+  sum = Sum { whole, parts: parts.keys() }
+  if sum.first_mismatch(tables) is some((school, category)) {
+    title = tables[whole].names.title
+    fail Invalid { message: "{title} by {split} doesn't add up at {school} / {category}" }
+  }
+
+  sum
+}
+
+// Sums and their parts are in the order of their first lines.
+pub fn read_sums(text: Str, tables: [Table]) -> List<Sum> {
+  found = read_parts(text, tables) catch csv.ParseError(e) { fail Invalid { message: "{e}" } }
+  if found.is_empty() { fail Invalid { message: "there are no sums" } }
+  found.map(((whole, split), parts) => checked_sum(tables, whole, split, parts))
 }

@@ -132,3 +132,78 @@ test "however the file is damaged, its refusal is the same for other counts" {
 
   expect refusals.any(message => message.contains("there's already a count"))
 }
+
+// Girls has no Birch, and Boys has its names in another order, with a category that nobody is in.
+const by_sex = """
+  table,school,category,count
+  All,Alder,Below,12
+  All,Alder,Meets,78
+  All,Birch,Below,14
+  All,Birch,Meets,50
+  Girls,Alder,Below,3
+  Girls,Alder,Meets,40
+  Boys,Birch,Absent,0
+  Boys,Birch,Meets,50
+  Boys,Birch,Below,14
+  Boys,Alder,Absent,0
+  Boys,Alder,Meets,38
+  Boys,Alder,Below,9
+  Total,Alder,Below,3
+  Total,Alder,Meets,40
+  """
+
+const sums_csv = "table,by,part\nAll,sex,Girls\nAll,sex,Boys\n"
+
+fn sums_refusal(text: Str, counts_csv: Str = by_sex) -> Text {
+  _ = read_sums(text, read_tables(counts_csv)) catch e { return e.message }
+  "accepted"
+}
+
+test "lines with the same table and by make one sum, in the order of the file" {
+  text = """
+    \u{feff}part,note,by,table
+    Boys,,sex,All
+    Total,,Total,Girls
+    Total,,again,All
+    Girls,,sex,All
+    Girls,,Total,Total
+    Boys,,again,All
+    """
+  expect read_sums(text, read_tables(by_sex)) == [
+    Sum { whole: 0, parts: [2, 1] },
+    Sum { whole: 1, parts: [3] },
+    Sum { whole: 0, parts: [3, 2] },
+    Sum { whole: 3, parts: [1] },
+  ]
+}
+
+test sums_refusal {
+  "", by_sex                            => "there are no sums"
+  "table,by,part\n", by_sex             => "there are no sums"
+  "table,part\nAll,Girls\n", by_sex     => "there's no column named by"
+  "{sums_csv}All,,Boys", by_sex         => "line 4: the by is blank"
+  "{sums_csv}All,sex,Boys ", by_sex     => "line 4: the part begins or ends with a space"
+  "{sums_csv}All,sex,Girls", by_sex     => "line 4: Girls is already a part of this sum"
+  "{sums_csv}Everyone,sex,Boys", by_sex => "line 4: the counts have no table named Everyone"
+  "{sums_csv}All,sex,girls", by_sex     => "line 4: the counts have no table named girls"
+  "{sums_csv}All,itself,All", by_sex    => "line 4: All can't be its own part"
+  "{sums_csv}All,girls,Girls", by_sex   => "All by girls doesn't add up at Alder / Below"
+}
+
+test "a sum that's off is refused with a school and a category, and no count" {
+  expect sums_refusal(sums_csv) == "accepted"
+  (from, to, place) = each(
+    ("Boys,Birch,Meets,50", "Boys,Birch,Meets,51", "Birch / Meets"),
+    ("Boys,Alder,Absent,0", "Boys,Alder,Absent,2", "Alder / Absent"),
+    ("Boys,Birch", "Boys,Beech", "Birch / Below"),
+  )
+  expect sums_refusal(sums_csv, by_sex.replace(from, to)) == "All by sex doesn't add up at {place}"
+}
+
+test "damaged sums are read or refused, without a panic" {
+  for damage in damages {
+    for at in 0..sums_csv.size {
+      expect sums_refusal("{sums_csv[..at]}{damage}{sums_csv[at + 1..]}") != ""
+    }
+  }
+}
