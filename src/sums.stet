@@ -1,8 +1,11 @@
 // The owner's word that one table is the sum of others, cell by cell.
-import ./counts { Table }
+import ./counts { Cell, Table }
 
 // Tables go by their positions in the counts.
 pub data Sum { whole: Size, parts: List<Size> }
+
+// A cell of one of the tables.
+pub data Place { at: Size, cell: Cell }
 
 // A row's name and a column's, either of which may be Total. Tables are matched by these.
 pub type Label = (Text, Text)

@@ -1,0 +1,95 @@
+// What a reader knows of tables that sums join, as equations: each row, each column and each cell
+// of a sum has parts that add up to its total. Zeros are always shown, so they're left out.
+import graph
+import ./counts { Cell, Count, Table }
+import ./sums { Label, Place, Sum }
+
+// Cells that the equations make equal, as a school's are in its district and its region. They can
+// only be hidden together.
+pub data Figure { count: Count, places: List<Place> }
+
+// An equation says that its terms add up to 0, so a total has a negative weight.
+pub data Term { figure: Size, weight: Int }
+
+pub data System { figures: List<Figure>, equations: List<List<Term>> }
+
+// Gives each cell a figure of its own, table by table and in reading order.
+fn System.add_table(edit self, at: Size, source: Table) -> List<(Label, Size)> {
+  (rows, columns) = (source.names.rows(), source.names.columns())
+  var labeled = List<(Label, Size)>(), down = List.filled(columns.size, List<Term>())
+  for row, row_name in rows {
+    var across = List<Term>()
+    for column, column_name in columns {
+      cell = Cell { row, column }
+      if source.at(cell) == 0 { continue }
+
+      figure = @figures.size
+      @figures.push(Figure { count: source.at(cell), places: [Place { at, cell }] })
+      labeled.push(((row_name, column_name), figure))
+      across.push(Term { figure, weight: if column == columns.size - 1 { -1 } else { 1 } })
+      down[column].push(Term { figure, weight: if row == rows.size - 1 { -1 } else { 1 } })
+    }
+
+    @equations.push(across)
+  }
+
+  @equations.append(down)
+  labeled
+}
+
+fn System.add_sum(edit self, sum: Sum, labeled: Map<Size, List<(Label, Size)>>) {
+  var cells = Map<Label, List<Term>>()
+  for at in sum.parts + [sum.whole] {
+    weight = if at == sum.whole { -1 } else { 1 }
+    for (label, figure) in labeled[at] {
+      cells.get_or_insert(label, []).push(Term { figure, weight })
+    }
+  }
+
+  @equations.append(cells.values())
+}
+
+// Makes one figure of a total and its only part, and drops the equations that then say nothing new.
+fn System.merged(self) -> System {
+  var equal = graph.UnionFind.new()
+  for terms in @equations {
+    if terms is [one, other] { _ = equal.union(one.figure, other.figure) }
+  }
+
+  var figures = List<Figure>(), renumbered = List<Size>()
+  for at, figure in @figures {
+    first = equal.find(at)
+    if first == at {
+      renumbered.push(figures.size)
+      figures.push(figure)
+    } else {
+      renumbered.push(renumbered[first])
+      figures[renumbered[first]].places.extend(figure.places)
+    }
+  }
+
+  var equations = Set<List<Term>>()
+  for terms in @equations {
+    var weights = Map<Size, Int>()
+    for term in terms {
+      weights.get_or_insert(renumbered[term.figure], 0) += term.weight
+    }
+
+    left = weights.map((figure, weight) => Term { figure, weight }).filter(term => term.weight != 0)
+    if not left.is_empty() { equations.add(left.sorted_by(term => term.figure)) }
+  }
+
+  System { figures, equations: equations.keys() }
+}
+
+// The figures are in the order of their first cells, table by table and in reading order.
+pub fn System.of(tables: [Table], sums: [Sum]) -> System {
+  var system = System { figures: [], equations: [] }, labeled = Map<Size, List<(Label, Size)>>()
+  for at in Set.of(sums.flat_map(sum => sum.parts + [sum.whole])).keys().sorted() {
+    labeled[at] = system.add_table(at, tables[at])
+  }
+
+  for sum in sums { system.add_sum(sum, labeled) }
+
+  system.merged()
+}
