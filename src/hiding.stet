@@ -20,7 +20,8 @@ import graph
 import ./counts { Cell, Table }
 
 // The cells in `extra` are hidden because the small count at `star` would be given away otherwise.
-pub data Cover { star: Cell, extra: List<Cell> }
+// In a table that's in a sum, `star_table` is the position of the table that has that count.
+pub data Cover { star: Cell, extra: List<Cell>, star_table: Size? = none }
 
 // `falling` lets the plan be checked. Every star is on a loop in which these go down and the rest
 // go up.

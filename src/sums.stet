@@ -7,6 +7,9 @@ pub data Sum { whole: Size, parts: List<Size> }
 // A cell of one of the tables.
 pub data Place { at: Size, cell: Cell }
 
+// How much more a cell might hold than it does.
+pub data Change { place: Place, amount: Int }
+
 // A row's name and a column's, either of which may be Total. Tables are matched by these.
 pub type Label = (Text, Text)
 

@@ -1,0 +1,112 @@
+// Chooses the further cells to hide in tables that sums join. Each small count in turn gets a move
+// from moves.stet, and the figures that the move shifts are hidden.
+import graph
+import ./counts { Cell, Table }
+import ./equations { System }
+import ./hiding { Cover }
+import ./moves { Finder, Shift }
+import ./sums { Change, Place, Sum }
+
+// `covers` has a list for each table. `moves` lets the plan be checked: every star is in one.
+pub data Plan { covers: List<List<Cover>>, moves: List<List<Change>> }
+
+// Puts sums together if they share a table, directly or through other sums.
+fn groups(sums: [Sum]) -> List<List<Sum>> {
+  var joined = graph.UnionFind.new()
+  for sum in sums {
+    for part in sum.parts { _ = joined.union(sum.whole, part) }
+  }
+
+  var found = Map<Size, List<Sum>>()
+  for sum in sums { found.get_or_insert(joined.find(sum.whole), []).push(sum) }
+
+  found.values()
+}
+
+// A count with students that's this cell, or is a part of this total.
+fn count_within(source: Table, cell: Cell) -> Cell {
+  (height, width) = (source.names.schools.size, source.names.categories.size)
+  row = if cell.row < height {
+    cell.row
+  } else {
+    source.figures.find_where(figures => figures[cell.column] > 0) else panic("a star isn't 0")
+  }
+
+  column = if cell.column < width {
+    cell.column
+  } else {
+    source.figures[row].find_where(count => count > 0) else panic("a star isn't 0")
+  }
+
+  Cell { row, column }
+}
+
+// The last resort, which always works: twice as many students of one school and category in every
+// table, along with their totals. Sums go cell by cell, so they all still hold.
+fn doubling(system: System, tables: [Table], star: Place) -> List<Shift> {
+  home = tables[star.at].names
+  within = count_within(tables[star.at], star.cell)
+  var doubled = Map<Size, Cell?>(), shifts = List<Shift>()
+  for figure, cells in system.figures {
+    Place { at, cell } = cells.places[0]
+    names = tables[at].names
+    found = doubled.get_or_insert_by(at, () => Cell {
+      row: try names.schools.find(home.schools[within.row]),
+      column: try names.categories.find(home.categories[within.column]),
+    })
+
+    count = found else continue
+    is_affected = (cell.row == count.row or cell.row == names.schools.size)
+      and (cell.column == count.column or cell.column == names.categories.size)
+    if is_affected and tables[at].at(count) > 0 {
+      shifts.push(Shift { figure, amount: tables[at].at(count) })
+    }
+  }
+
+  shifts
+}
+
+fn Plan.add_covers(edit self, star: Place, hidden: [Place]) {
+  for at, places in hidden.group_by(place => place.at) {
+    extra = places.map(place => place.cell).sorted_by(cell => (cell.row, cell.column))
+    @covers[at].push(Cover { star: star.cell, extra, star_table: star.at })
+  }
+}
+
+// How many drafts a search may keep at each step.
+const proving_width = 4096
+const usual_width = 256
+
+fn Plan.add_group(edit self, tables: [Table], sums: [Sum]) {
+  system = System.of(tables, sums)
+  var finder = Finder(system, tables), is_safe = List.filled(system.figures.size, false)
+  var has_hidden_more = false
+  for star, figure in system.figures {
+    if is_safe[star] or not counts.is_small(figure.count) { continue }
+
+    // It's worth a long search to keep the old writer's bytes.
+    shifts = finder.free_move(star, if has_hidden_more { usual_width } else { proving_width })
+      else finder.cheap_move(star, usual_width)
+      else doubling(system, tables, figure.places[0])
+
+    var changes = List<Change>(), hidden = List<Place>()
+    for shift in shifts {
+      places = system.figures[shift.figure].places
+      is_safe[shift.figure] = true
+      changes.extend(places.map(place => Change { place, amount: shift.amount }))
+      if finder.hide(shift.figure) { hidden.extend(places) }
+    }
+
+    @moves.push(changes)
+    @add_covers(figure.places[0], hidden)
+    if not hidden.is_empty() { has_hidden_more = true }
+  }
+}
+
+// Returns what has to be hidden besides the small counts. Tables that are in no sum are left alone.
+pub fn plan(tables: [Table], sums: [Sum]) -> Plan {
+  var planned = Plan { covers: List.filled(tables.size, List<Cover>()), moves: [] }
+  for group in groups(sums) { planned.add_group(tables, group) }
+
+  planned
+}

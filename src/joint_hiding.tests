@@ -1,0 +1,84 @@
+import random
+import ./counts { Count }
+import ./helpers { table_of }
+import ./joint_snooper { Spot, known_stars }
+import ./releases { Release, Shape }
+
+fn spot(place: Place) -> Spot { (place.at, place.cell.row, place.cell.column) }
+
+fn small_spots(release: Release) -> List<Spot> {
+  var spots = List<Spot>()
+  for at, source in release.tables {
+    for cell in source.small_cells() { spots.push(spot(Place { at, cell })) }
+  }
+
+  spots
+}
+
+fn further_spots(release: Release) -> List<Spot> {
+  var spots = List<Spot>()
+  for at, covers in plan(release.tables, release.sums).covers {
+    for cell in covers.flat_map(cover => cover.extra) { spots.push(spot(Place { at, cell })) }
+  }
+
+  spots
+}
+
+fn by_sex(all: List<List<Count>>, girls: List<List<Count>>, boys: List<List<Count>>) -> Release {
+  tables = [table_of(all), table_of(girls), table_of(boys)]
+  Release { tables, sums: [Sum { whole: 0, parts: [1, 2] }] }
+}
+
+test "the snooper subtracts one table from another" {
+  release = by_sex([[12, 78], [26, 105]], [[3, 40], [12, 55]], [[9, 38], [14, 50]])
+  girls: List<Spot> = [(1, 0, 0), (1, 0, 1), (1, 1, 0), (1, 1, 1)]
+  expect known_stars(release, girls, 3) == girls
+  expect known_stars(release, girls + girls.map(((_, r, c)) => (2, r, c)), 3).is_empty()
+}
+
+test "a table with no small count gets stars to protect another's" {
+  release = by_sex([[12, 78], [26, 105]], [[3, 40], [12, 55]], [[9, 38], [14, 50]])
+  expect further_spots(release)
+    == [(1, 0, 1), (1, 1, 0), (1, 1, 1), (2, 0, 0), (2, 0, 1), (2, 1, 0), (2, 1, 1)]
+}
+
+const mixes: List<List<Count>> = [
+  [1, 2, 2, 3],
+  [0, 1, 1, 2],
+  [0, 0, 1, 2, 4, 9],
+  [0, 1, 3, 6, 7, 9, 20, 40],
+]
+
+fn draw_release(edit rng: random.Rng) -> Release {
+  shape = Shape.all[rng.below(Shape.all.size)]
+  size = (rng.between(1, 3), rng.between(1, 3))
+  releases.draw(edit rng, shape, size, mixes[rng.below(mixes.size)], rng.below(3) == 0)
+}
+
+test "no star can be worked out, and more are added only if one could have been" {
+  set_time_limit(120s)
+  var rng = random.new(1), kept = 0
+  for _ in 0..150 {
+    release = draw_release(edit rng)
+    (small, further) = (small_spots(release), further_spots(release))
+    expect known_stars(release, small + further, 4) == []
+    expect further.is_empty() == known_stars(release, small, 4).is_empty()
+    kept += Int(further.is_empty() and not small.is_empty())
+  }
+
+  expect kept >= 10
+}
+
+test "the last resort shifts its star and keeps every equation" (seed: u64) {
+  var rng = random.new(seed)
+  release = draw_release(edit rng)
+  system = System.of(release.tables, release.sums)
+  for star, figure in system.figures {
+    shifts = doubling(system, release.tables, figure.places[0])
+    amounts = Map.of(shifts, shift => (shift.figure, shift.amount))
+    expect amounts.has(star) and shifts.all(shift => shift.amount > 0)
+    expect system.equations.all(terms => {
+      terms.sum(term => term.weight * (amounts.get(term.figure) else 0)) == 0
+    })
+  }
+}

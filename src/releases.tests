@@ -1,0 +1,76 @@
+// Makes up releases: tables, and the sums that join them.
+import random
+import ./counts { Count, Names, Table }
+import ./sums { Sum }
+
+pub data Release { tables: List<Table>, sums: List<Sum> }
+
+// Each student is in one of a few smallest groups. A table adds up some of those, which are given
+// by their letters, and a sum is the position of its table and then those of its parts.
+pub type Shape = by_sex | two_ways | three_parts | nested | crossed | twins | circle | triangle
+
+table groups_of(shape: Shape) -> Str {
+  :by_sex      => "ab a b"
+  :two_ways    => "abcd ab cd ac bd"
+  :three_parts => "a b c abc"
+  :nested      => "a b ab abc c"
+  :crossed     => "abcd ab cd ac bd a b c d"
+  :twins       => "aab a a b"
+  :circle      => "ab a b ab"
+  :triangle    => "ab bc ac a b c"
+}
+
+table sums_of(shape: Shape) -> Str {
+  :by_sex      => "012"
+  :two_ways    => "012 034"
+  :three_parts => "3012"
+  :nested      => "201 324"
+  :crossed     => "012 034 156 278 357 468"
+  :twins       => "0123 12"
+  :circle      => "012 03 30"
+  :triangle    => "034 145 235"
+}
+
+// Leaves out some of the schools that have nobody, and puts the names in any order.
+fn table_from(edit rng: random.Rng, title: Text, rows: List<List<Count>>) -> Table {
+  var kept = List.filled_by(rows.size, r => r), columns = List.filled_by(rows[0].size, c => c)
+  rng.shuffle(edit kept)
+  rng.shuffle(edit columns)
+  kept = kept[..1] + kept[1..].filter(r => rows[r].sum() > 0 or rng.below(4) == 0)
+  names = Names { title, schools: kept.map(r => "S{r}"), categories: columns.map(c => "c{c}") }
+  Table.of(names, kept.map(r => columns.map(c => rows[r][c]))) else panic("a test's totals fit")
+}
+
+// If `is_by_district`, each school has students in just one of the smallest groups.
+pub fn draw(
+  edit rng: random.Rng,
+  shape: Shape,
+  size: (Int, Int),
+  counts: [Count],
+  is_by_district: Bool = false,
+) -> Release {
+  (height, width) = size
+  letters = Set.of(groups_of(shape).replace(" ", "").bytes).keys()
+  homes = List.filled_by(height, _ => letters[rng.below(letters.size)])
+  smallest = Map.of(letters, letter => (letter, List.filled_by(height, r => {
+    List.filled_by(width, _ => {
+      if is_by_district and homes[r] != letter { Count(0) } else { counts[rng.below(counts.size)] }
+    })
+  })))
+
+  var tables = List<Table>()
+  for groups in groups_of(shape).words() {
+    rows = List.filled_by(height, r => List.filled_by(width, c => {
+      Count(groups.bytes.sum(letter => smallest[letter][r][c]))
+    }))
+
+    tables.push(table_from(edit rng, "T{tables.size}", rows))
+  }
+
+  sums = sums_of(shape).words().map(digits => {
+    positions = digits.bytes.map(digit => Size(Int(digit - '0')))
+    Sum { whole: positions[0], parts: copy positions[1..] }
+  })
+
+  Release { tables, sums }
+}
