@@ -84,6 +84,13 @@ proof fn columns_add_up(rows: [List<Int>], totals: [Int], width: Size) {
 // A position in a table's figures, which may be a total's.
 pub data Cell { row: Size, column: Size }
 
+// A row's name and a column's, either of which may be Total.
+pub type Label = (Text, Text)
+
+pub fn Names.label(self, cell: Cell) -> Label {
+  (@schools.get(cell.row) else total_name, @categories.get(cell.column) else total_name)
+}
+
 pub fn Table.at(self, cell: Cell) -> Count { @figures[cell.row][cell.column] }
 
 // Whether the cell is the total of one school or one category, and so not the grand total.

@@ -1,8 +1,8 @@
 // What a reader knows of tables that sums join, as equations: each row, each column and each cell
 // of a sum has parts that add up to its total. Zeros are always shown, so they're left out.
 import graph
-import ./counts { Cell, Count, Table }
-import ./sums { Label, Place, Sum }
+import ./counts { Cell, Count, Label, Table }
+import ./sums { Place, Sum }
 
 // Cells that the equations make equal, as a school's are in its district and its region. They can
 // only be hidden together.
@@ -83,13 +83,11 @@ fn System.merged(self) -> System {
 }
 
 // The figures are in the order of their first cells, table by table and in reading order.
-pub fn System.of(tables: [Table], sums: [Sum]) -> System {
+pub fn System.of(tables: [Table], given: [Sum]) -> System {
   var system = System { figures: [], equations: [] }, labeled = Map<Size, List<(Label, Size)>>()
-  for at in Set.of(sums.flat_map(sum => sum.parts + [sum.whole])).keys().sorted() {
-    labeled[at] = system.add_table(at, tables[at])
-  }
+  for at in sums.members(given).keys().sorted() { labeled[at] = system.add_table(at, tables[at]) }
 
-  for sum in sums { system.add_sum(sum, labeled) }
+  for sum in given { system.add_sum(sum, labeled) }
 
   system.merged()
 }

@@ -7,8 +7,7 @@ import ./overlap { Warning }
 import ./protection { Protected }
 
 fn cell_name(source: Table, cell: Cell) -> Text {
-  school = source.names.schools.get(cell.row) else counts.total_name
-  category = source.names.categories.get(cell.column) else counts.total_name
+  (school, category) = source.names.label(cell)
   "{school} / {category}"
 }
 

@@ -15,11 +15,15 @@ fn rules_for(release: Release, stars: [Spot]) -> List<Rule> {
   var rules = Map<Text, Rule>()
   for number, (t, r, c) in stars {
     (rows, columns) = (release.tables[t].names.rows(), release.tables[t].names.columns())
-    rules.get_or_insert("row {t} {r}", []).push((number, if columns[c] == "Total" { -1 } else { 1 }))
-    rules.get_or_insert("column {t} {c}", []).push((number, if rows[r] == "Total" { -1 } else { 1 }))
+    rules.get_or_insert("row {t} {r}", [])
+      .push((number, if columns[c] == "Total" { -1 } else { 1 }))
+    rules.get_or_insert("column {t} {c}", [])
+      .push((number, if rows[r] == "Total" { -1 } else { 1 }))
     for s, sum in release.sums {
       sign = if sum.whole == t { -1 } else { sum.parts.count(part => part == t) }
-      if sign != 0 { rules.get_or_insert("sum {s} {rows[r]} {columns[c]}", []).push((number, sign)) }
+      if sign != 0 {
+        rules.get_or_insert("sum {s} {rows[r]} {columns[c]}", []).push((number, sign))
+      }
     }
   }
 
@@ -55,11 +59,12 @@ fn solve(rules: [Rule], take ranges: List<Range>) -> List<Int>? {
 
   // The rule that's nearest to being settled goes first, unless the truth would do for all of it.
   open = rules
-    .filter(rule => rule.sum(((star, sign)) => sign * 0.clamp(ranges[star].low, ranges[star].high)) != 0)
+    .filter(
+      rule => rule.sum(((star, sign)) => sign * 0.clamp(ranges[star].low, ranges[star].high)) != 0
+    )
     .map(rule => rule.filter(((star, _)) => ranges[star].low < ranges[star].high))
-  rule = open.min_by(stars => stars.size) else {
-    return ranges.map(range => 0.clamp(range.low, range.high))
-  }
+  rule =
+    open.min_by(stars => stars.size) else return ranges.map(range => 0.clamp(range.low, range.high))
 
   star = rule[0].0
   Range { low, high } = ranges[star]

@@ -1,6 +1,7 @@
 // These hand the checks the plans that a faulty search might make.
 import ./counts { Cell, Count }
 import ./helpers { table_of }
+import ./sums { Change }
 
 fn cells_at(positions: [(Size, Size)]) -> List<Cell> {
   positions.map(((row, column)) => Cell { row, column })
@@ -53,4 +54,73 @@ test "more stars are refused in a table that needs none" {
 test "a cell that's listed twice, or is small already, is refused" {
   plan = plan_of([(0, 1), (1, 0), (1, 1), each((1, 1), (0, 0))], [(0, 1), (1, 0)])
   expect checked(table_of([[3, 40], [12, 55]]), plan) fails :listed_twice
+}
+
+// All, Girls, Boys, and a table that's in no sum.
+fn by_sex() -> List<Table> {
+  [
+    table_of([[12, 78], [26, 105]]),
+    table_of([[3, 40], [12, 55]]),
+    table_of([[9, 38], [14, 50]]),
+    table_of([[2, 30], [20, 30]]),
+  ]
+}
+
+const corners: List<(Size, Size)> = [(0, 0), (0, 1), (1, 1), (1, 0)]
+
+// Shifts a table's counts, of which the first goes up by `amount`, and leaves its totals alone.
+fn round_corners(at: Size, amount: Int) -> List<Change> {
+  cells_at(corners).map(cell => {
+    Change {
+      place: Place { at, cell },
+      amount: if cell.row == cell.column { amount } else { -amount },
+    }
+  })
+}
+
+// Hides all the counts of the tables at these positions.
+fn check_by_sex(hidden: [Size], move: List<Change>) -> List<Protected> {
+  sources = by_sex()
+  covers = List.filled_by(sources.size, at => {
+    extra = cells_at(corners).filter(cell => hidden.has(at) and sources[at].at(cell) >= 5)
+    List.filled(Int(hidden.has(at)), Cover { star: Cell { row: 0, column: 0 }, extra })
+  })
+
+  plan = joint_hiding.Plan { covers, moves: [move] }
+  checked_together(sources, [Sum { whole: 0, parts: [1, 2] }], plan)
+}
+
+test "a move between two tables of a sum passes, and any other table is protected by itself" {
+  (other, amount) = each((0, 1), (2, -1))
+  tables = check_by_sex([1, other], round_corners(1, 1) + round_corners(other, amount))
+  expect tables.map(done => done.is_in_sum) == [true, true, true, false]
+  expect tables[3] == protect(by_sex()[3])
+}
+
+test "a move that breaks a sum, a row or a column is refused" {
+  expect check_by_sex([1], round_corners(1, 1)) fails :unsafe_star
+  expect check_by_sex([1, 2], round_corners(1, 1) + round_corners(2, 1)) fails :unsafe_star
+
+  var move = round_corners(1, 1) + round_corners(2, -1)
+  for corner in each([0, 1], [0, 3]) {
+    move[corner].amount *= 2
+    move[4 + corner].amount *= 2
+  }
+
+  expect check_by_sex([1, 2], move) fails :unsafe_star
+}
+
+test "a move can take a star down to 1, and no further" {
+  expect check_by_sex([1, 2], round_corners(1, -2) + round_corners(2, 2)) succeeds
+  half = round_corners(1, -2) + round_corners(2, 2)
+  expect check_by_sex([1, 2], half + half) fails :unsafe_star
+  expect check_by_sex([1, 2], round_corners(1, -3) + round_corners(2, 3)) fails :unsafe_star
+}
+
+test "a star that doesn't move is refused, and so is a move of a cell that's shown" {
+  move = round_corners(1, 1) + round_corners(2, -1)
+  expect check_by_sex([0, 1, 2], move) fails :unsafe_star
+  expect check_by_sex([0, 1, 2], move + round_corners(0, 0)) fails :unsafe_star
+  expect check_by_sex([1], move) fails :unsafe_star
+  expect check_by_sex([1, 2], move + round_corners(3, 1)) fails :unsafe_star
 }

@@ -52,11 +52,21 @@ pub fn draw(
   (height, width) = size
   letters = Set.of(groups_of(shape).replace(" ", "").bytes).keys()
   homes = List.filled_by(height, _ => letters[rng.below(letters.size)])
-  smallest = Map.of(letters, letter => (letter, List.filled_by(height, r => {
-    List.filled_by(width, _ => {
-      if is_by_district and homes[r] != letter { Count(0) } else { counts[rng.below(counts.size)] }
-    })
-  })))
+  smallest = Map.of(
+    letters,
+    letter => (
+      letter,
+      List.filled_by(height, r => {
+        List.filled_by(width, _ => {
+          if is_by_district and homes[r] != letter {
+            Count(0)
+          } else {
+            counts[rng.below(counts.size)]
+          }
+        })
+      }),
+    ),
+  )
 
   var tables = List<Table>()
   for groups in groups_of(shape).words() {
