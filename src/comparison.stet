@@ -80,11 +80,12 @@ pub fn compare(counts_csv: Str, tables: [Protected], new_text: Str) -> List<Outc
     }
   }
 
-  // A table that needs no extra hiding has the old writer's bytes.
+  // A table that needs no extra hiding has the old writer's bytes, unless a sum gave it more stars.
   claim if succeeds {
     any Legacy.write(input) returned old_text {
       input == counts_csv and every at, done in tables {
         guessing.needs_more_stars(done.source)
+          or (done.is_in_sum and not done.covers.is_empty())
           or layout.split_document(new_text)[at] == layout.split_document(old_text)[at]
       }
     }

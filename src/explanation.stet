@@ -5,6 +5,7 @@ import ./comparison { Outcome }
 import ./counts { Cell, Table }
 import ./overlap { Warning }
 import ./protection { Protected }
+import ./sums { Sum }
 
 fn cell_name(source: Table, cell: Cell) -> Text {
   (school, category) = source.names.label(cell)
@@ -30,7 +31,13 @@ table leak(small_in_row: Int, small_in_column: Int) -> Leak {
 }
 
 // A line about a table's stars.
-type Line = nothing_hidden | small_counts | reason(Cell, Leak) | star(Cell) | total_warning
+type Line =
+  | nothing_hidden
+  | small_counts
+  | reason(Cell, Leak)
+  | joint_reason(star_table: Size, star: Cell)
+  | star(Cell)
+  | total_warning
 
 fn star_lines(cells: [Cell]) -> List<Line> {
   claim every cell: Cell { result.count_of(:star(cell)) == cells.count_of(cell) }
@@ -67,7 +74,7 @@ fn lines(done: Protected) -> List<Line> {
     in_column[cell.column] += 1
   }
 
-  var listed: List<Line> = [:small_counts]
+  var listed: List<Line> = if small.is_empty() { [] } else { [:small_counts] }
   listed.append(star_lines(small))
   for at, cover in done.covers {
     invariant not listed.has(:total_warning)
@@ -76,7 +83,11 @@ fn lines(done: Protected) -> List<Line> {
         == small.count_of(cell) + protection.further_cells(done.covers[..at]).count_of(cell)
     }
 
-    listed.push(:reason(cover.star, leak(in_row[cover.star.row], in_column[cover.star.column])))
+    listed.push(match cover.star_table {
+      some(star_table) => :joint_reason(star_table, cover.star)
+      none => :reason(cover.star, leak(in_row[cover.star.row], in_column[cover.star.column]))
+    })
+
     listed.append(star_lines(cover.extra))
   }
 
@@ -84,7 +95,7 @@ fn lines(done: Protected) -> List<Line> {
   listed
 }
 
-fn line_text(source: Table, line: Line) -> Text {
+fn line_text(source: Table, line: Line, tables: [Protected]) -> Text {
   // A star's line has its true count.
   claim if line is :star(cell) {
     result == "    {cell_name(source, cell)} = {source.figures[cell.row][cell.column]}\n"
@@ -94,6 +105,10 @@ fn line_text(source: Table, line: Line) -> Text {
     :nothing_hidden => "  Nothing is hidden.\n"
     :small_counts => "  Small counts:\n"
     :reason(star, how) => "  {cell_name(source, star)} {how.text}. Hidden to protect it:\n"
+    :joint_reason(star_table, star) => {
+      home = tables[star_table].source
+      "  Hidden to protect {cell_name(home, star)} in {home.names.title}:\n"
+    }
     :star(cell) => "    {cell_name(source, cell)} = {source.at(cell)}\n"
     :total_warning => "  Warning: a total is hidden. Check that no other table gives it away.\n"
   }
@@ -110,11 +125,24 @@ fn warning_text(warning: Warning) -> Text {
   }
 }
 
-fn table_text(done: Protected, outcome: Outcome, warnings: [Warning]) -> Text {
+fn sum_text(sum: Sum, tables: [Protected]) -> Text {
+  titles = sum.parts.map(part => tables[part].source.names.title[..])
+  "  Sum of {titles.join(" + ")}.\n"
+}
+
+// `made_by` has the sums that make this one of the `tables`.
+fn table_text(
+  done: Protected,
+  outcome: Outcome,
+  warnings: [Warning],
+  made_by: [Sum],
+  tables: [Protected],
+) -> Text {
   source = done.source
   heading = "{source.names.title}\n  Compared with the old writer: {comparison_text(outcome)}.\n"
   heading
-    + lines(done).map(line => line_text(source, line)).join("")
+    + made_by.map(sum => sum_text(sum, tables)).join("")
+    + lines(done).map(line => line_text(source, line, tables)).join("")
     + warnings.map(warning => warning_text(warning)).join("")
 }
 
@@ -124,13 +152,17 @@ pub fn text(
   outcomes: [Outcome],
   warnings: [List<Warning>],
   published: Str,
+  given: [Sum],
 ) -> Text {
   require outcomes.size == tables.size, warnings.size == tables.size
+
+  var made_by = List.filled(tables.size, List<Sum>())
+  for sum in given { made_by[sum.whole].push(sum) }
 
   var report = "PRIVATE. This gives the hidden counts, so don't publish it.\n"
   report.add("SHA-256 of the tables: {codec.hex(sha256.sha256(published))}\n")
   for at, done in tables {
-    report.add("\n{table_text(done, outcomes[at], warnings[at])}")
+    report.add("\n{table_text(done, outcomes[at], warnings[at], made_by[at], tables)}")
   }
 
   report

@@ -1,9 +1,15 @@
+import ./counts { Count }
 import ./helpers { Group, table_of }
 import ./layout
 import ./protection { protect }
 
+fn text_alone(rows: List<List<Count>>, outcome: Outcome) -> Text {
+  done = protect(table_of(rows))
+  table_text(done, outcome, warnings: [], made_by: [], tables: [done])
+}
+
 test "a hidden total comes with a warning" {
-  expect table_text(protect(table_of([[3, 0], [0, 40]])), :more_stars(1), []) == """
+  expect text_alone([[3, 0], [0, 40]], :more_stars(1)) == """
     T
       Compared with the old writer: 1 more star, and no other change.
       Small counts:
@@ -18,12 +24,12 @@ test "a hidden total comes with a warning" {
 }
 
 test "a star that's alone in its column is explained" {
-  expect table_text(protect(table_of([[3, 4], [20, 30]])), :more_stars(2), [])
+  expect text_alone([[3, 4], [20, 30]], :more_stars(2))
     .contains("S0 / c0 is the only small count in its column. Hidden to protect it:\n")
 }
 
 test "safe stars are listed, with no further cells" {
-  expect table_text(protect(table_of([[2, 3], [3, 4]])), :same_bytes, []) == """
+  expect text_alone([[2, 3], [3, 4]], :same_bytes) == """
     T
       Compared with the old writer: the same bytes.
       Small counts:
@@ -62,7 +68,8 @@ test "the text has each published star once, with its count, and any warning" (g
   tables = groups.map(rows => protect(table_of(rows.map(row => row.map(group => group.count)))))
   published = tables.map(done => layout.table_text(done.public))
   outcomes = tables.map(_ => Outcome.same_bytes)
-  explained = text(tables, outcomes, tables.map(_ => List<Warning>()), layout.document(published))
+  explained =
+    text(tables, outcomes, tables.map(_ => List<Warning>()), layout.document(published), [])
   sections = explained.split_text("\n\n").list()
   expect sections.size == tables.size + 1
   for at, done in tables {

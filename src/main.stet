@@ -1,4 +1,4 @@
-// school-results COUNTS --out TABLES --explanation PRIVATE
+// school-results COUNTS [--sums SUMS] --out TABLES --explanation PRIVATE
 //
 // Writes the tables of student counts that the department publishes, and a private explanation of
 // their stars.
@@ -6,11 +6,13 @@ import cli
 import io
 import system
 import ./comparison
+import ./counts { Table }
 import ./explanation
 import ./layout
 import ./overlap
-import ./protection { protect }
+import ./protection
 import ./source
+import ./sums { Sum }
 
 // The public file only ever gets text that has passed the comparison with the old writer.
 claim before io.save(_, saved, _) { comparison.compare(new_text: saved) returned _ }
@@ -33,20 +35,20 @@ claim before io.save(path, _, _) {
 }
 
 claim before io.save(_, saved, _) {
-  any explanation.text(_, _, _, published) returned explained {
+  any explanation.text(_, _, _, published, _) returned explained {
     published.bytes == saved and any io.save_private(_, kept) returned _ { kept == explained.bytes }
   }
 }
 
 // The explanation is of the tables that were compared.
-claim before explanation.text(tables, outcomes, _, published) {
+claim before explanation.text(tables, outcomes, _, published, _) {
   any comparison.compare(_, compared, text) returned found {
     compared == tables and text == published and found == outcomes
   }
 }
 
 // It's given the warnings that were found in those tables.
-claim before explanation.text(tables, _, warnings, _) {
+claim before explanation.text(tables, _, warnings, _, _) {
   any overlap.warnings(searched) returned found { searched == tables and found == warnings }
 }
 
@@ -74,12 +76,16 @@ claim before io.report(code, message) {
 // Writes tables of student counts, with small groups hidden.
 data Options {
   counts: cli.File,       // a CSV file with the columns table, school, category and count
+  sums: cli.File?,        // a CSV file of tables that add up, with the columns table, by and part
   out: cli.File,          // where to save the tables, which are public
   explanation: cli.File,  // where to save the explanation, which is private
 }
 
 Options is cli.Cli {
-  counts as "COUNTS", out as "--out TABLES", explanation as "--explanation PRIVATE"
+  counts as "COUNTS",
+  sums as "--sums SUMS",
+  out as "--out TABLES",
+  explanation as "--explanation PRIVATE"
 }
 
 table Stage | exit_code: u8 {
@@ -92,6 +98,7 @@ data Failure { stage: Stage, message: Text }
 
 const notice: LogLine = "school-results: read the warnings in the explanation before you publish"
 const shared_file = "COUNTS, --out and --explanation have to be three different files"
+const shared_sums = "SUMS, --out and --explanation have to be three different files"
 
 // `is_within` also compares files that don't exist yet.
 fn is_same_place(one: Path, other: Path) -> Bool {
@@ -102,6 +109,26 @@ fn is_same_place(one: Path, other: Path) -> Bool {
 fn refuse_shared_files(input: Path, out: Path, private: Path) {
   if is_same_place(input, out) or is_same_place(input, private) or is_same_place(out, private) {
     fail Failure { stage: :reading, message: shared_file }
+  }
+}
+
+// Returns no sums if the option isn't given.
+fn read_sums(options: Options, sources: [Table]) -> List<Sum> {
+  file = options.sums else return []
+  sums_csv = {
+    input = file.path()
+    if is_same_place(input, options.out.path())
+        or is_same_place(input, options.explanation.path()) {
+      fail Failure { stage: :reading, message: shared_sums }
+    }
+
+    io.read_text(input)
+  } catch io.Error(e) {
+    fail Failure { stage: :reading, message: "{e}" }
+  }
+
+  source.read_sums(sums_csv, sources) catch e {
+    fail Failure { stage: :reading, message: "{file.text()}: {e.message}" }
   }
 }
 
@@ -141,14 +168,15 @@ fn run(options: Options) -> Bool {
     fail Failure { stage: :reading, message: "{options.counts.text()}: {e.message}" }
   }
 
-  tables = sources.map(counted => protect(counted))
+  given = read_sums(options, sources)
+  tables = protection.protect_all(sources, given)
   published = layout.document(tables.map(done => layout.table_text(done.public)))
   outcomes = comparison.compare(counts_csv, tables, published) catch e {
     fail Failure { stage: :comparing, message: e.message() }
   }
 
   warnings = overlap.warnings(tables)
-  explained = explanation.text(tables, outcomes, warnings, published)
+  explained = explanation.text(tables, outcomes, warnings, published, given)
   save(out, published, private, explained) catch io.Error(e) {
     fail Failure { stage: :saving, message: "{e}" }
   }
