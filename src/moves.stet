@@ -5,9 +5,9 @@
 // shift a figure by more than one, and no quick method is known that's always right. So this shifts
 // the star by one, picks an equation that's then off, and tries each figure that would bring it
 // nearer, until none is off. Every move can be reached like that. Each step keeps only the most
-// promising drafts, and the search starts again with more of them while its allowance lasts.
+// promising drafts, and the search starts again with more of them while it may do more work.
 import ./counts { Count, Table }
-import ./equations { Figure, System, Term }
+import ./equations { Figure, System }
 
 // What would be newly hidden. The fields are compared in order, so totals are the last resort.
 data Price { totals: Int = 0, cells: Int = 0, students: Int = 0 }
@@ -35,6 +35,9 @@ pub data Shift { figure: Size, amount: Int }
 // How far an equation is off.
 data Gap { equation: Size, amount: Int }
 
+// Each equation has two lists of steps: for when it's too low, and for when it's too high.
+fn Gap.side(self) -> Size { 2 * @equation + Int(@amount > 0) }
+
 // An unfinished move. The star's shift is first, and the gaps are in the order of their equations.
 data Draft { shifts: List<Shift> = [], gaps: List<Gap> = [], price: Price = Price {} }
 
@@ -42,14 +45,27 @@ fn Draft.shift_of(self, figure: Size) -> Int {
   @shifts.first_where(shift => shift.figure == figure)?.amount else 0
 }
 
+// Work is counted in the shifts and gaps of the drafts that are made, and not timed, so that the
+// same counts always get the same stars. A million takes about a fiftieth of a second.
+const first_reserve = 100_000_000
+const reserve_per_search = 5000
+
+fn work_allowed(width: Int) -> Int { 50_000 + 2000 * width }
+
+// Passes of up to this width are made even if the reserve has run out.
+const assured_width = 16
+
 pub type Finder {
   counts: List<Count>,
   // A figure that's hidden costs nothing.
   prices: List<Price>,
   // The gaps that each figure opens by going up by one.
   effects: List<List<Gap>>,
-  // Each equation's terms, cheapest first. Of the hidden ones, the latest comes first.
-  terms: List<List<Term>>,
+  // The steps that narrow a gap, by its side and cheapest first. Of those that cost nothing, the
+  // last to be hidden comes first, since it's likely to have stars around it.
+  steps: List<List<Shift>>,
+  // The work that's left for wide passes, which all the searches share.
+  reserve: Int = first_reserve,
 }
 
 pub fn Finder.new(system: System, tables: [Table]) -> Finder {
@@ -58,14 +74,19 @@ pub fn Finder.new(system: System, tables: [Table]) -> Finder {
   })
 
   var effects = List.filled(prices.size, List<Gap>())
+  var steps = List.filled(2 * system.equations.size, List<Shift>())
   for equation, terms in system.equations {
-    for term in terms {
+    for term in terms.sorted_by(term => prices[term.figure]) {
       effects[term.figure].push(Gap { equation, amount: term.weight })
+      for amount in [1, -1] {
+        if system.figures[term.figure].count + amount < 1 { continue }
+        narrowed = Gap { equation, amount: -amount * term.weight }
+        steps[narrowed.side()].push(Shift { figure: term.figure, amount })
+      }
     }
   }
 
-  terms = system.equations.map(unsorted => unsorted.sorted_by(term => prices[term.figure]))
-  Finder { counts: system.figures.map(figure => figure.count), prices, effects, terms }
+  Finder { counts: system.figures.map(figure => figure.count), prices, effects, steps }
 }
 
 // Returns false if the figure was hidden already.
@@ -73,20 +94,20 @@ pub fn Finder.hide(edit self, figure: Size) -> Bool {
   if replace(edit @prices[figure], Price {}) == Price {} { return false }
 
   for effect in @effects[figure] {
-    edit terms = @terms[effect.equation]
-    at = terms.find_where(term => term.figure == figure) else panic("a figure is in its equations")
-    terms.insert(0, terms.remove(at))
+    for amount in [1, -1] {
+      edit steps = @steps[Gap { ..effect, amount }.side()]
+      at = steps.find_where(step => step.figure == figure) else panic("a larger count can fall")
+      steps.insert(0, steps.remove(at))
+    }
   }
 
   true
 }
 
-// The step by which this term would narrow the gap, unless that undoes one or takes a star below 1.
-fn Finder.step_for(self, draft: Draft, gap: Gap, term: Term) -> Shift? {
-  amount = -gap.amount.sign() * term.weight.sign()
-  so_far = draft.shift_of(term.figure)
-  if so_far * amount < 0 or @counts[term.figure] + so_far + amount < 1 { return none }
-  Shift { figure: term.figure, amount }
+// A step may not undo an earlier one, or take a star below 1.
+fn Finder.allows(self, draft: Draft, step: Shift) -> Bool {
+  so_far = draft.shift_of(step.figure)
+  so_far * step.amount >= 0 and @counts[step.figure] + so_far + step.amount >= 1
 }
 
 fn Finder.after(self, draft: Draft, step: Shift) -> Draft {
@@ -113,22 +134,24 @@ type Rank = (Int, Int)
 
 // Returns none if the draft can't be finished for less than `limit`.
 fn Finder.rank(self, draft: Draft, limit: Price) -> Rank? {
-  var bulk = 4 * draft.price.bulk(), students = draft.price.students
+  // An open gap counts for as much as a total, or a draft would sooner wander through the stars for
+  // nothing than pay to close it. A figure may close several gaps, so each has half of its price.
+  var bulk = 2 * draft.price.bulk(), students = draft.price.students
   for gap in draft.gaps {
-    next = try @terms[gap.equation].first_where(term => @step_for(draft, gap, term) is not none)
+    next = try @steps[gap.side()].first_where(step => @allows(draft, step))
     least = if draft.shift_of(next.figure) == 0 { @prices[next.figure] } else { Price {} }
     if draft.price.plus(least) >= limit { return none }
-    bulk += 2 * least.bulk() + gap.amount.abs()
+    bulk += least.bulk() + 6 * gap.amount.abs()
     students += least.students / 2
   }
 
   (bulk, students)
 }
 
-// The terms of a gap's equation that the draft can afford.
-fn Finder.options(self, draft: Draft, gap: Gap, limit: Price) -> [Term] {
-  terms = @terms[gap.equation][..]
-  terms[..terms.partition_point(term => draft.price.plus(@prices[term.figure]) < limit)]
+// The steps that narrow a gap, and that the draft can afford.
+fn Finder.options(self, draft: Draft, gap: Gap, limit: Price) -> [Shift] {
+  steps = @steps[gap.side()][..]
+  steps[..steps.partition_point(step => draft.price.plus(@prices[step.figure]) < limit)]
 }
 
 type Search {
@@ -136,16 +159,15 @@ type Search {
   // A move has to cost less than this to be of interest.
   limit: Price,
   best: List<Shift>? = none,
-  // How many more drafts this pass may make.
-  allowance: Int = 0,
+  work: Int = 0,
   // The least that this pass has paid for a set of gaps, with the star going up or else down.
   paid: Map<(Bool, List<Gap>), Price> = Map(),
   has_skipped: Bool = false,
 }
 
 fn Search.add(edit self, draft: Draft, step: Shift, edit found: List<(Rank, Draft)>) {
-  @allowance -= 1
   next = @finder.after(draft, step)
+  @work += next.shifts.size + next.gaps.size
   if next.price >= @limit { return }
   if next.gaps.is_empty() {
     (@best, @limit) = (next.shifts, next.price)
@@ -161,8 +183,8 @@ fn Search.extend(edit self, draft: Draft, most: Int, edit found: List<(Rank, Dra
     else panic("a draft has a gap")
 
   var tried = 0
-  for term in finder.options(draft, gap, limit) {
-    step = finder.step_for(draft, gap, term) else continue
+  for step in finder.options(draft, gap, limit) {
+    if not finder.allows(draft, step) { continue }
     if tried == most {
       @has_skipped = true
       break
@@ -192,12 +214,10 @@ fn Search.narrowed(edit self, take found: List<(Rank, Draft)>, width: Int) -> Li
   kept
 }
 
-// How many drafts a pass may make, for each one that it keeps at a step.
-const drafts_per_width = 400
-
 // Returns whether it left nothing untried.
 fn Search.pass(edit self, star: Size, width: Int) -> Bool {
-  (@allowance, @has_skipped) = (width * drafts_per_width, false)
+  max_work = @work + work_allowed(width)
+  @has_skipped = false
   @paid.clear()
 
   var found = List<(Rank, Draft)>()
@@ -207,9 +227,9 @@ fn Search.pass(edit self, star: Size, width: Int) -> Bool {
   }
 
   while not found.is_empty() {
-    if @allowance <= 0 { return false }
+    if @work > max_work { return false }
     for place, draft in @narrowed(replace(edit found, []), width) {
-      // A column may have thousands of terms, so the best drafts get to try the most.
+      // A column may have thousands of cells, so the best drafts get to try the most.
       @extend(draft, 8 + 4 * width / (place + 1), edit found)
     }
   }
@@ -217,21 +237,24 @@ fn Search.pass(edit self, star: Size, width: Int) -> Bool {
   not @has_skipped
 }
 
-fn Finder.search(self, star: Size, limit: Price, max_width: Int) -> List<Shift>? {
+fn Finder.search(edit self, star: Size, limit: Price, max_width: Int) -> List<Shift>? {
   var search = Search { finder: self, limit }, width = 4
-  while width <= max_width and not search.pass(star, width) and search.limit > Price {} {
+  while width <= max_width and (width <= assured_width or search.work < @reserve) {
+    if search.pass(star, width) or search.limit == Price {} { break }
     width *= 4
   }
 
-  search.best
+  (best, work) = (take search.best, search.work)
+  @reserve = max(@reserve - work, 0) + reserve_per_search
+  best
 }
 
 // Looks for a move of this star that needs nothing more to be hidden.
-pub fn Finder.free_move(self, star: Size, max_width: Int) -> List<Shift>? {
+pub fn Finder.free_move(edit self, star: Size, max_width: Int) -> List<Shift>? {
   @search(star, Price { cells: 1 }, max_width)
 }
 
 // Looks for the move of this star that needs the least to be hidden.
-pub fn Finder.cheap_move(self, star: Size, max_width: Int) -> List<Shift>? {
+pub fn Finder.cheap_move(edit self, star: Size, max_width: Int) -> List<Shift>? {
   @search(star, Price { totals: Int.max_value() }, max_width)
 }

@@ -10,7 +10,7 @@ fn first_move(girls: List<List<Count>>, boys: List<List<Count>>, is_free: Bool) 
   tables = [table_of(all), table_of(girls), table_of(boys)]
   system = System.of(tables, [Sum { whole: 0, parts: [1, 2] }])
   star = system.figures.find_where(figure => figure.count < 5) else panic("there's a small count")
-  finder = Finder(system, tables)
+  var finder = Finder(system, tables)
   shifts = try if is_free { finder.free_move(star, 64) } else { finder.cheap_move(star, 64) }
   shifts
     .sorted_by(shift => shift.figure)
