@@ -1,7 +1,7 @@
 import random
 import ./counts { Count }
 import ./helpers { table_of }
-import ./joint_snooper { Spot, known_stars }
+import ./joint_snooper { Spot, can_move, known_stars }
 import ./releases { Release, Shape }
 
 fn spot(place: Place) -> Spot { (place.at, place.cell.row, place.cell.column) }
@@ -34,6 +34,8 @@ test "the snooper subtracts one table from another" {
   girls: List<Spot> = [(1, 0, 0), (1, 0, 1), (1, 1, 0), (1, 1, 1)]
   expect known_stars(release, girls, 3) == girls
   expect known_stars(release, girls + girls.map(((_, r, c)) => (2, r, c)), 3).is_empty()
+  expect can_move(release, girls[0], moved => moved.size <= 8)
+  expect not can_move(release, girls[0], moved => moved.size < 8)
 }
 
 test "a table with no small count gets stars to protect another's" {
@@ -80,5 +82,57 @@ test "the last resort shifts its star and keeps every equation" (seed: u64) {
     expect system.equations.all(terms => {
       terms.sum(term => term.weight * (amounts.get(term.figure) else 0)) == 0
     })
+  }
+}
+
+// How many totals, cells and students would be newly hidden.
+fn price(release: Release, hidden: Set<Spot>, spots: [Spot]) -> (Int, Int, Int) {
+  further = spots.filter(other => not hidden.has(other))
+  totals = further.count(((t, r, c)) => release.tables[t].is_total(Cell { row: r, column: c }))
+  (totals, further.size, further.sum(((t, r, c)) => release.tables[t].figures[r][c]))
+}
+
+test "in simple releases, each small count hides the fewest totals, then cells, then students" {
+  set_time_limit(120s)
+  var rng = random.new(1)
+  for _ in 0..150 {
+    shape = [Shape.by_sex, :two_ways, :nested][rng.below(3)]
+    size = (rng.between(2, 3), rng.between(2, 3))
+    release = releases.draw(edit rng, shape, size, mixes[3], is_by_district: shape == :nested)
+    var extra = Map<Spot, List<Spot>>(), hidden = Set.of(small_spots(release))
+    for at, covers in plan(release.tables, release.sums).covers {
+      for cover in covers {
+        star = Place { at: cover.star_table else panic("it's in a sum"), cell: cover.star }
+        extra.get_or_insert(spot(star), [])
+          .extend(cover.extra.map(cell => spot(Place { at, cell })))
+      }
+    }
+
+    for star in small_spots(release) {
+      spots = extra.get(star) else continue
+      paid = price(release, hidden, spots)
+      expect not can_move(release, star, moved => price(release, hidden, moved) < paid)
+      hidden.extend(spots)
+      expect not known_stars(release, hidden.keys(), 4).has(star)
+    }
+  }
+}
+
+// Releases that are only just safe are the hardest to tell from those that aren't.
+test "a search finds that a finished release needs nothing more" {
+  set_time_limit(120s)
+  var rng = random.new(1)
+  for shape in [Shape.by_sex, :two_ways, :three_parts, :nested] {
+    release = releases.draw(edit rng, shape, (30, 4), mixes[3], is_by_district: shape == :nested)
+    system = System.of(release.tables, release.sums)
+    stars = Set.of(small_spots(release) + further_spots(release))
+    var finder = Finder(system, release.tables), hidden = List<Size>()
+    for at, figure in system.figures {
+      if stars.has(spot(figure.places[0])) { hidden.push(at) }
+    }
+
+    for star in hidden { _ = finder.hide(star) }
+
+    expect hidden.all(star => finder.free_move(star, proving_width) is not none)
   }
 }

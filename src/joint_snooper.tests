@@ -54,8 +54,8 @@ fn narrow(rules: [Rule], edit ranges: List<Range>) -> Bool {
   true
 }
 
-fn solve(rules: [Rule], take ranges: List<Range>) -> List<Int>? {
-  if not narrow(rules, edit ranges) { return none }
+fn solve(rules: [Rule], take ranges: List<Range>, is_allowed: fn([Range]) -> Bool) -> List<Int>? {
+  if not narrow(rules, edit ranges) or not is_allowed(ranges) { return none }
 
   // The rule that's nearest to being settled goes first, unless the truth would do for all of it.
   open = rules
@@ -71,7 +71,7 @@ fn solve(rules: [Rule], take ranges: List<Range>) -> List<Int>? {
   for value in List.filled_by(high - low + 1, at => low + at).sorted_by(value => value.abs()) {
     var tried = copy ranges
     tried[star] = Range { low: value, high: value }
-    if solve(rules, tried) is some(found) { return found }
+    if solve(rules, tried, is_allowed) is some(found) { return found }
   }
 
   none
@@ -90,7 +90,7 @@ pub fn known_stars(release: Release, stars: [Spot], reach: Int) -> List<Spot> {
       if is_in_doubt[number] or other.low > other.high { continue }
       var tried = copy ranges
       tried[number] = other
-      for star, offset in solve(rules, tried) else [] {
+      for star, offset in solve(rules, tried, _ => true) else [] {
         if offset != 0 { is_in_doubt[star] = true }
       }
     }
@@ -99,4 +99,29 @@ pub fn known_stars(release: Release, stars: [Spot], reach: Int) -> List<Spot> {
   }
 
   known
+}
+
+// Whether the star can be off by one, if only cells that `is_allowed` accepts are, by at most one.
+pub fn can_move(release: Release, star: Spot, is_allowed: fn([Spot]) -> Bool) -> Bool {
+  var spots = List<Spot>()
+  for t, source in release.tables {
+    for r, row in source.figures {
+      for c, count in row {
+        if count > 0 { spots.push((t, r, c)) }
+      }
+    }
+  }
+
+  rules = rules_for(release, spots)
+  [1, -1].any(offset => {
+    ranges = spots.map(((t, r, c)) => {
+      low = max(-1, 1 - release.tables[t].figures[r][c])
+      if (t, r, c) == star { Range { low: max(low, offset), high: offset } } else { Range { low, high: 1 } }
+    })
+
+    ranges.all(range => range.low <= range.high) and solve(rules, ranges, left => {
+      off = List.filled_by(spots.size, at => at).filter(at => left[at].low > 0 or left[at].high < 0)
+      is_allowed(off.map(at => spots[at]))
+    }) is not none
+  })
 }
