@@ -116,12 +116,19 @@ pub fn can_move(release: Release, star: Spot, is_allowed: fn([Spot]) -> Bool) ->
   [1, -1].any(offset => {
     ranges = spots.map(((t, r, c)) => {
       low = max(-1, 1 - release.tables[t].figures[r][c])
-      if (t, r, c) == star { Range { low: max(low, offset), high: offset } } else { Range { low, high: 1 } }
+      if (t, r, c) == star {
+        Range { low: max(low, offset), high: offset }
+      } else {
+        Range { low, high: 1 }
+      }
     })
 
-    ranges.all(range => range.low <= range.high) and solve(rules, ranges, left => {
-      off = List.filled_by(spots.size, at => at).filter(at => left[at].low > 0 or left[at].high < 0)
-      is_allowed(off.map(at => spots[at]))
-    }) is not none
+    ranges.all(range => range.low <= range.high)
+      and solve(rules, ranges, left => {
+        off = List
+          .filled_by(spots.size, at => at)
+          .filter(at => left[at].low > 0 or left[at].high < 0)
+        is_allowed(off.map(at => spots[at]))
+      }) is not none
   })
 }

@@ -5,8 +5,10 @@ import random
 import server/scenarios { CommandResult, read_file, run_command, write_file }
 import ./counts { Count, Names, Table }
 import ./helpers { Group }
+import ./joint_snooper { Spot }
 import ./legacy { Legacy }
 import ./proofreader
+import ./releases { Release, Shape }
 
 const counts_csv = """
   table,school,category,count
@@ -1004,5 +1006,96 @@ test "neither output can be saved over the sums" with scenarios {
     expect run_command("counts.csv --sums sums.csv --out {out} --explanation {private}")
       == refused(2, "SUMS, --out and --explanation have to be three different files")
     expect read_file("sums.csv") == sums_by_sex and read_file("a") is none
+  })
+}
+
+fn sums_csv_of(release: Release) -> Text {
+  var text = "table,by,part\n"
+  for s, sum in release.sums {
+    for part in sum.parts { text.add("T{sum.whole},way {s},T{part}\n") }
+  }
+
+  text
+}
+
+// The stars in the tables' texts. Every name has to be one word.
+fn stars_in(texts: [Str]) -> List<Spot> {
+  var stars = List<Spot>()
+  for t, text in texts {
+    for r, row in text.lines()[3..].filter(line => line.starts_with("S") or line.starts_with("T")) {
+      for c, field in row.words().list()[1..] {
+        if field == "*" { stars.push((t, r, c)) }
+      }
+    }
+  }
+
+  stars
+}
+
+fn name_of(release: Release, star: Spot) -> Text {
+  names = release.tables[star.0].names
+  "{names.rows()[star.1]} / {names.columns()[star.2]}"
+}
+
+// A table's sums come first, and then each of its stars once, in order and under its heading.
+fn check_explained(release: Release, t: Int, stars: [Spot], section: Str) {
+  count = Map.of(stars, star => (star, release.tables[star.0].figures[star.1][star.2]))
+  (small, own) = (stars.filter(star => count[star] < 5), stars.filter(star => star.0 == t))
+  listed = Map.of(own, star => ("    {name_of(release, star)} = {count[star]}", star))
+  headings: List<Text> = ["  Small counts:"]
+  reasons = small.map(star => "  Hidden to protect {name_of(release, star)} in T{star.0}:")
+  made_by = release.sums
+    .filter(sum => sum.whole == t)
+    .map(sum => { "  Sum of {sum.parts.map(part => "T{part}").join(" + ")}." })
+
+  lines = section.lines()[2..].filter(line => not line.contains("Warning")).map(line => copy line)
+  expect lines[..made_by.size] == made_by
+  rest = lines[made_by.size..]
+  if own.is_empty() {
+    expect rest.size == 1 and rest[0] == "  Nothing is hidden."
+    return
+  }
+
+  var found = List<(Int, Spot)>(), heading = -1
+  for at, line in rest {
+    if (headings + reasons).find(line) is some(next) {
+      expect next > heading and listed.has(rest[at + 1])
+      heading = next
+    } else {
+      expect heading >= 0 and (heading == 0) == small.has(listed[line])
+      found.push((heading, listed[line]))
+    }
+  }
+
+  expect found.is_sorted() and found.map(entry => entry.1).sorted() == own
+}
+
+test "a release is safe and explained, and a table in no sum is as before" (seed: u64)
+    with scenarios {
+  set_time_limit(120s)
+  var rng = random.new(seed)
+  shape = Shape.all[rng.below(Shape.all.size)]
+  size = (rng.between(1, 3), rng.between(1, 3))
+  release = releases.draw(edit rng, shape, size, [0, 1, 3, 6, 9, 20, 40], rng.below(3) == 0)
+  known = draw_schools(edit rng)
+  tables = [draw_table(edit rng, "Alone", known)] + release.tables
+  with_release(csv_of(tables), sums_csv_of(release), () => {
+    expect run_command(command).exit_code == 0
+    before = read_file("tables.txt") else ""
+    result = run_command(with_sums)
+    (after, why) = (read_file("tables.txt") else "", read_file("why.txt") else "")
+    texts = after.split_text("\n\n").list()
+    expect texts[0] == before.cut_text("\n\n").0
+
+    stars = stars_in(texts[1..])
+    expect joint_snooper.known_stars(release, stars, 4) == []
+    for t, section in why.split_text("\n\n").list()[2..] {
+      check_explained(release, t, stars, section)
+    }
+
+    owed = proofreader.warnings(tables, after).flat_map(lines => lines)
+    written = why.lines().filter(line => line.contains("Warning") and not line.contains("a total"))
+    expect written.map(line => copy line) == owed
+    expect result == if owed.is_empty() { CommandResult {} } else { warned }
   })
 }
