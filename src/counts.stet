@@ -87,7 +87,13 @@ pub data Cell { row: Size, column: Size }
 // A row's name and a column's, either of which may be Total.
 pub type Label = (Text, Text)
 
+pub spec fn Names.label_at(self, r: Int, c: Int) -> Label {
+  (@schools.get(r) else "Total", @categories.get(c) else "Total")
+}
+
 pub fn Names.label(self, cell: Cell) -> Label {
+  claim result == @label_at(cell.row, cell.column)
+
   (@schools.get(cell.row) else total_name, @categories.get(cell.column) else total_name)
 }
 

@@ -1,7 +1,7 @@
 // Reads the department's CSV files. COUNTS has a line for each table, school and category, and SUMS
 // has one for each part of a sum. No message here quotes a count, since messages end up in logs.
 import csv
-import ./counts { Count, Names, Table }
+import ./counts { Count, Label, Names, Table }
 import ./sums { Sum }
 
 pub data Invalid { message: Text }
@@ -143,6 +143,17 @@ fn read_parts(text: Str, tables: [Table]) -> Map<(Size, Text), Set<Size>> {
 }
 
 fn checked_sum(tables: [Table], whole: Size, split: Str, parts: Set<Size>) -> Sum {
+  claim if succeeds { result.adds_up(tables) }
+
+  // It's only refused where it's off, and the refusal quotes only names.
+  claim if fails Invalid { message } {
+    any label: Label {
+      Sum { whole, parts: parts.keys() }.is_off_at(tables, label)
+        and message
+          == "{tables[whole].names.title} by {split} doesn't add up at {label.0} / {label.1}"
+    }
+  }
+
   sum = Sum { whole, parts: parts.keys() }
   if sum.first_mismatch(tables) is some((school, category)) {
     title = tables[whole].names.title
@@ -154,6 +165,10 @@ fn checked_sum(tables: [Table], whole: Size, split: Str, parts: Set<Size>) -> Su
 
 // Sums and their parts are in the order of their first lines.
 pub fn read_sums(text: Str, tables: [Table]) -> List<Sum> {
+  claim if succeeds {
+    every sum in result { sum.adds_up(tables) }
+  }
+
   found = read_parts(text, tables) catch csv.ParseError(e) { fail Invalid { message: "{e}" } }
   if found.is_empty() { fail Invalid { message: "there are no sums" } }
   found.map(((whole, split), parts) => checked_sum(tables, whole, split, parts))
