@@ -22,6 +22,16 @@ claim before comparison.compare(_, tables, text) {
   text == layout.document(tables.map(done => layout.table_text(done.public)))
 }
 
+// Nobody can work out a star from those tables and the sums that were read.
+claim before comparison.compare(_, tables, _) {
+  any read_sums(_, sources) returned given {
+    protection.are_safe_together(tables, given)
+      and any protection.protect_all(counted, summed) returned protected {
+        counted == sources and summed == given and protected == tables
+      }
+  }
+}
+
 // The old writer is given the text of the COUNTS file.
 claim before comparison.compare(counts_csv, _, _) {
   any cli.read<Options>(_, _, _, _, _) returned options {
@@ -114,6 +124,22 @@ fn refuse_shared_files(input: Path, out: Path, private: Path) {
 
 // Returns no sums if the option isn't given.
 fn read_sums(options: Options, sources: [Table]) -> List<Sum> {
+  claim if succeeds {
+    every sum in result { sum.adds_up(sources) }
+  }
+
+  // They're the sums in that file, which is neither of the outputs.
+  claim if succeeds and options.sums is some(named) {
+    is_same_place(named.path(), options.out.path()) returned false
+      and is_same_place(named.path(), options.explanation.path()) returned false
+      and any io.read_text(path, _) returned text {
+        path == named.path()
+          and any source.read_sums(parsed, _) returned found { parsed == text and found == result }
+      }
+  }
+
+  claim if options.sums is none { succeeds and result.is_empty() }
+
   file = options.sums else return []
   sums_csv = {
     input = file.path()

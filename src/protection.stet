@@ -34,7 +34,7 @@ pub spec fn further_cells(covers: [Cover]) -> [Cell] { covers.flat_map(cover => 
 type Flaw = listed_twice | lone_star | unsafe_star | needless_star
 
 pub fn protect(source: Table) -> Protected {
-  claim result.source == source
+  claim result.source == source and not result.is_in_sum
 
   checked(source, hiding.plan(source)) catch flaw {
     panic("the search chose cells that fail a check: {flaw}")
@@ -42,7 +42,7 @@ pub fn protect(source: Table) -> Protected {
 }
 
 fn checked(source: Table, plan: Plan) -> Protected {
-  claim if succeeds { result.source == source }
+  claim if succeeds { result.source == source and not result.is_in_sum }
 
   extra = plan.covers.flat_map(cover => cover.extra)
   public = Sheet.of(source, distinct_further_cells(source, extra)) else fail Flaw.lone_star
@@ -55,20 +55,57 @@ fn checked(source: Table, plan: Plan) -> Protected {
   Protected { source, covers: plan.covers, public }
 }
 
+// Whether no star can be worked out from all these tables and the sums.
+pub spec fn are_safe_together(tables: [Protected], given: [Sum]) -> Bool {
+  sources = tables.map(done => done.source)
+  joint_guessing.is_safe(sources, tables.map(done => done.public.cells), given)
+}
+
+// Whether there's a table for each source, which says rightly whether it's in a sum.
+spec fn are_made_from(tables: [Protected], sources: [Table], given: [Sum]) -> Bool {
+  tables.size == sources.size and every at, done in tables {
+    done.source == sources[at] and done.is_in_sum == joint_guessing.is_member(given, at)
+  }
+}
+
 // Tables that sums join are protected together, and each of the others by itself.
 pub fn protect_all(sources: [Table], given: [Sum]) -> List<Protected> {
+  proved require every sum in given { sum.adds_up(sources) }
+
+  claim are_made_from(result, sources, given) and are_safe_together(result, given)
+
+  // A table that's in no sum gets just what it would without any.
+  claim every at, done in result { done.is_in_sum or done == protect(sources[at]) }
+
   checked_together(sources, given, joint_hiding.plan(sources, given)) catch flaw {
     panic("the search chose cells that fail a check: {flaw}")
   }
 }
 
 fn checked_together(sources: [Table], given: [Sum], plan: joint_hiding.Plan) -> List<Protected> {
+  proved require every sum in given { sum.adds_up(sources) }
+
+  claim if succeeds {
+    are_made_from(result, sources, given) and are_safe_together(result, given)
+  }
+
+  claim if succeeds {
+    every at, done in result { done.is_in_sum or done == protect(sources[at]) }
+  }
+
   members = sums.members(given)
   moved = joint_guessing.moved_places(sources, given, plan.moves) else fail Flaw.unsafe_star
   if not moved.all(place => members.has(place.at)) { fail Flaw.unsafe_star }
 
   var tables = List<Protected>()
   for at, source in sources {
+    invariant are_made_from(tables, sources[..at], given)
+    invariant every t, done in tables { done.is_in_sum or done == protect(sources[t]) }
+    invariant every t, done in tables {
+      joint_guessing.is_checked(sources[t], done.public.cells, given, t, moved)
+    }
+
+    proof joint_guessing.table_varies_alone(sources, given, moved, at)
     tables.push(
       if members.has(at) {
         checked_member(source, at, plan.covers[at], moved)
@@ -78,12 +115,19 @@ fn checked_together(sources: [Table], given: [Sum], plan: joint_hiding.Plan) -> 
     )
   }
 
+  prove tables.map(done => done.source) == sources
+  proof joint_guessing.all_are_safe(sources, tables.map(done => done.public.cells), given, moved)
   tables
 }
 
 // The stars have to be just the cells that move. If one that moved were shown, it would rule out
 // its moves.
 fn checked_member(source: Table, at: Size, covers: [Cover], moved: Set<Place>) -> Protected {
+  proved require joint_guessing.all_vary_alone(source, at, moved)
+
+  claim if succeeds { result.source == source and result.is_in_sum }
+  claim if succeeds { joint_guessing.are_stars(result.public.cells, at, moved) }
+
   extra = covers.flat_map(cover => cover.extra)
   public = Sheet.of(source, distinct_further_cells(source, extra)) else fail Flaw.lone_star
   for row, cells in public.cells {
@@ -94,6 +138,8 @@ fn checked_member(source: Table, at: Size, covers: [Cover], moved: Set<Place>) -
     }
   }
 
+  proof joint_guessing.member_is_safe(source, public.cells, at, moved)
+  prove if covers.is_empty() { public.cells == guessing.small_starred(source) }
   Protected { source, covers, public, is_in_sum: true }
 }
 
