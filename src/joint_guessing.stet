@@ -73,11 +73,8 @@ fn sums_by_table(tables: [Table], given: [Sum]) -> List<List<Size>> {
 
   var found = List.filled(tables.size, List<Size>())
   for s, sum in given {
-    invariant is_index_of(found, tables.size, given[..s])
-
     members = sum.parts + [sum.whole]
     for done, at in members {
-      invariant is_index_of(found, tables.size, given[..s])
       invariant every other in members[..done] { other < found.size and found[other].has(s) }
 
       found[at].push(s)

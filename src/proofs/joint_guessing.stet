@@ -146,7 +146,6 @@ proof fn row_adds_up(tables: [Table], move: [Change], at: Size, guess: Guess, r:
   claim guess.figures[r][last] == guess.figures[r][..last].sum()
 
   (guessed, truth) = (guess.figures[r], tables[at].figures[r])
-  prove truth[last] == truth[..last].sum()
   prove every n in 0..last {
     shift_within(move, at, r, r + 1, 0, n + 1)
       == shift_within(move, at, r, r + 1, 0, n) + shift(move, at, r, n)
@@ -168,11 +167,6 @@ proof fn column_adds_up(tables: [Table], move: [Change], at: Size, guess: Guess,
   claim guess.figures[last][c] == guess.figures[..last].sum(row => row[c])
 
   truth = tables[at].figures
-  prove truth[last][c] == truth[..last].sum(row => row[c])
-  prove every n in 0..last {
-    shift_within(move, at, 0, n + 1, c, c + 1)
-      == shift_within(move, at, 0, n, c, c + 1) + shift(move, at, n, c)
-  }
 
   prove every n in 0..=last {
     guess.figures[..n].sum(row => row[c])
@@ -305,8 +299,6 @@ proof fn parts_are_shifted(
   others = parts[..parts.size - 1]
   parts_are_shifted(tables, move, label, guesses, others)
   table_is_shifted(tables, move, label, guesses, last)
-  prove shift_of_parts(tables, move, label, parts)
-    == shift_of_parts(tables, move, label, others) + labeled_shift(tables, move, label, last)
 }
 
 proof fn sum_is_kept(tables: [Table], move: [Change], guesses: Guesses, sum: Sum) {
@@ -405,7 +397,6 @@ proof fn move_makes_guess(
   claim varies(tables, given, moved, place)
 
   guesses = Guesses { tables: range_list(0, tables.size).map(at => shifted(tables, move, at)) }
-  prove are_shifted(tables, move, guesses)
   prove every at in 0..tables.size { changes_only(tables[at], at, moved, guesses.tables[at]) } by {
     guess_changes_only(tables, given, move, moved, at, guesses.tables[at])
   }
@@ -417,7 +408,6 @@ proof fn move_makes_guess(
   }
 
   prove guesses.change_only(tables, given, moved)
-  prove guesses.differs(tables, place.at, place.cell.row, place.cell.column)
 }
 
 proof fn moves_make_guesses(
@@ -466,18 +456,6 @@ pub proof fn table_varies_alone(tables: [Table], given: [Sum], moved: Set<Place>
   require all_vary(tables, given, moved), at < tables.size
 
   claim all_vary_alone(tables[at], at, moved)
-
-  prove every place in moved {
-    every guesses: Guesses {
-      if place.at == at
-          and guesses.change_only(tables, given, moved)
-          and guesses.differs(tables, at, place.cell.row, place.cell.column) {
-        varies_alone(tables[at], at, moved, place.cell.row, place.cell.column)
-      }
-    }
-  } by {
-    prove changes_only(tables[at], at, moved, guesses.tables[at])
-  }
 }
 
 // Whether the cells are the source's, with no 0 behind a star, and with a star wherever one moved.
@@ -493,18 +471,6 @@ spec fn hides_moved(source: Table, cells: [List<Count?>], at: Size, moved: Set<P
   }
 }
 
-proof fn guess_fits(
-  source: Table,
-  cells: [List<Count?>],
-  at: Size,
-  moved: Set<Place>,
-  guess: Guess,
-) {
-  require hides_moved(source, cells, at, moved), changes_only(source, at, moved, guess)
-
-  claim guess.fits(source, cells)
-}
-
 pub proof fn member_is_safe(source: Table, cells: [List<Count?>], at: Size, moved: Set<Place>) {
   require guessing.shows(cells, source), are_stars(cells, at, moved)
   require all_vary_alone(source, at, moved)
@@ -515,21 +481,10 @@ pub proof fn member_is_safe(source: Table, cells: [List<Count?>], at: Size, move
     every c, cell in row {
       if cell is none { varies_alone(source, at, moved, r, c) }
     }
-  } by {
-    prove moved.has(Place { at, cell: Cell { row: r, column: c } })
   }
 
-  prove hides_moved(source, cells, at, moved)
   prove every guess: Guess {
     if changes_only(source, at, moved, guess) { guess.fits(source, cells) }
-  } by {
-    guess_fits(source, cells, at, moved, guess)
-  }
-
-  prove every r, row in cells {
-    every c, cell in row {
-      if cell is none { guessing.is_in_doubt(source, cells, r, c) }
-    }
   }
 }
 
@@ -571,14 +526,6 @@ proof fn moved_star_is_in_doubt(
   require every sum in given { sum.adds_up(sources) }
 
   claim is_in_doubt(sources, cells, given, place.at, place.cell.row, place.cell.column)
-
-  prove every guesses: Guesses {
-    if guesses.change_only(sources, given, moved) { guesses.fits(sources, cells, given) }
-  } by {
-    prove every at in 0..sources.size { guesses.tables[at].fits(sources[at], cells[at]) } by {
-      guess_fits(sources[at], cells[at], at, moved, guesses.tables[at])
-    }
-  }
 }
 
 spec fn truth_except(sources: [Table], at: Int, guess: Guess) -> Guesses {
@@ -614,31 +561,9 @@ proof fn lone_guess_fits(
   spec guesses = truth_except(sources, at, guess)
   claim guesses.fits(sources, cells, given)
 
-  prove every t in 0..sources.size {
-    if t != at { guesses.tables[t].fits(sources[t], cells[t]) }
-  } by {
-    guess_fits(sources[t], cells[t], t, moved, guesses.tables[t])
-  }
-
   prove every t: Size, label: Label {
     t == at or guesses.students(sources, t, label) == sums.true_students(sources, t, label)
   }
-
-  prove every sum in given {
-    every label: Label {
-      sum.parts.sum(t => guesses.students(sources, t, label))
-        == sum.parts.sum(t => sums.true_students(sources, t, label))
-    }
-  } by {
-    prove not sum.has(at)
-    sum_same(
-      sum.parts,
-      t => guesses.students(sources, t, label),
-      t => sums.true_students(sources, t, label),
-    )
-  }
-
-  prove every sum in given { guesses.keeps(sources, sum) }
 }
 
 proof fn lone_star_is_in_doubt(
@@ -662,7 +587,6 @@ proof fn lone_star_is_in_doubt(
     }
   } by {
     lone_guess_fits(sources, cells, given, moved, at, guess)
-    prove truth_except(sources, at, guess).differs(sources, at, r, c)
   }
 }
 
