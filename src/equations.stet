@@ -11,7 +11,10 @@ pub data Figure { count: Count, places: List<Place> }
 // An equation says that its terms add up to 0, so a total has a negative weight.
 pub data Term { figure: Size, weight: Int }
 
-pub data System { figures: List<Figure>, equations: List<List<Term>> }
+// `is_of_sum` is true for a cell of a sum, and false for a row or a column.
+pub data Equation { terms: List<Term>, is_of_sum: Bool = false }
+
+pub data System { figures: List<Figure>, equations: List<Equation> }
 
 // Gives each cell a figure of its own, table by table and in reading order.
 fn System.add_table(edit self, at: Size, source: Table) -> List<(Label, Size)> {
@@ -30,10 +33,10 @@ fn System.add_table(edit self, at: Size, source: Table) -> List<(Label, Size)> {
       down[column].push(Term { figure, weight: if row == rows.size - 1 { -1 } else { 1 } })
     }
 
-    @equations.push(across)
+    @equations.push(Equation { terms: across })
   }
 
-  @equations.append(down)
+  @equations.append(down.map(terms => Equation { terms }))
   labeled
 }
 
@@ -46,14 +49,14 @@ fn System.add_sum(edit self, sum: Sum, labeled: Map<Size, List<(Label, Size)>>) 
     }
   }
 
-  @equations.append(cells.values())
+  @equations.append(cells.map((_, terms) => Equation { terms, is_of_sum: true }))
 }
 
 // Makes one figure of a total and its only part, and drops the equations that then say nothing new.
 fn System.merged(self) -> System {
   var equal = graph.UnionFind.new()
-  for terms in @equations {
-    if terms is [one, other] { _ = equal.union(one.figure, other.figure) }
+  for equation in @equations {
+    if equation.terms is [one, other] { _ = equal.union(one.figure, other.figure) }
   }
 
   var figures = List<Figure>(), renumbered = List<Size>()
@@ -68,18 +71,21 @@ fn System.merged(self) -> System {
     }
   }
 
-  var equations = Set<List<Term>>()
-  for terms in @equations {
+  var seen = Set<List<Term>>(), equations = List<Equation>()
+  for equation in @equations {
     var weights = Map<Size, Int>()
-    for term in terms {
+    for term in equation.terms {
       weights.get_or_insert(renumbered[term.figure], 0) += term.weight
     }
 
-    left = weights.map((figure, weight) => Term { figure, weight }).filter(term => term.weight != 0)
-    if not left.is_empty() { equations.add(left.sorted_by(term => term.figure)) }
+    terms = weights
+      .map((figure, weight) => Term { figure, weight })
+      .filter(term => term.weight != 0)
+      .sorted_by(term => term.figure)
+    if not terms.is_empty() and seen.add(terms) { equations.push(Equation { ..equation, terms }) }
   }
 
-  System { figures, equations: equations.keys() }
+  System { figures, equations }
 }
 
 // The figures are in the order of their first cells, table by table and in reading order.

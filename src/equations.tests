@@ -1,8 +1,8 @@
 import ./helpers { table_of }
 
 fn holds(system: System) -> Bool {
-  system.equations.all(terms => {
-    terms.sum(term => term.weight * system.figures[term.figure].count) == 0
+  system.equations.all(equation => {
+    equation.terms.sum(term => term.weight * system.figures[term.figure].count) == 0
   })
 }
 
@@ -13,6 +13,7 @@ test "each row, column and cell of a sum has an equation, and a table in no sum 
     [Sum { whole: 1, parts: [3, 2] }],
   )
   expect system.figures.size == 3 * 9 and system.equations.size == 3 * 6 + 9
+  expect system.equations.count(equation => equation.is_of_sum) == 9
   expect system.figures[..4].map(figure => figure.count) == [12, 78, 90, 26]
   expect holds(system)
 }
@@ -29,5 +30,6 @@ test "zeros have no figure, and cells that have to be equal share one" {
 test "a figure that's two parts of a sum counts twice" {
   tables = [table_of([[6]]), table_of([[3]]), table_of([[3]])]
   system = System.of(tables, [Sum { whole: 0, parts: [1, 2] }, Sum { whole: 1, parts: [2] }])
-  expect system.equations == [[Term { figure: 0, weight: -1 }, Term { figure: 1, weight: 2 }]]
+  expect system.equations.map(equation => equation.terms)
+    == [[Term { figure: 0, weight: -1 }, Term { figure: 1, weight: 2 }]]
 }

@@ -79,8 +79,8 @@ test "the last resort shifts its star and keeps every equation" (seed: u64) {
     shifts = doubling(system, release.tables, figure.places[0])
     amounts = Map.of(shifts, shift => (shift.figure, shift.amount))
     expect amounts.has(star) and shifts.all(shift => shift.amount > 0)
-    expect system.equations.all(terms => {
-      terms.sum(term => term.weight * (amounts.get(term.figure) else 0)) == 0
+    expect system.equations.all(equation => {
+      equation.terms.sum(term => term.weight * (amounts.get(term.figure) else 0)) == 0
     })
   }
 }
@@ -135,4 +135,20 @@ test "a search finds that a finished release needs nothing more" {
 
     expect hidden.all(star => finder.free_move(star, proving_width) is not none)
   }
+}
+
+// The best moves here would hide no total at all. The search only has to beat the last resort.
+test "a table that's split in many ways keeps its row of totals" {
+  set_time_limit(120s)
+  var rng = random.new(1)
+  all = List.filled_by(20, r => List.filled_by(4, c => Count(if r == c { 3 } else { 60 })))
+  var release = Release { tables: [table_of(all)], sums: [] }
+  for _ in 0..16 {
+    half = all.map(row => row.map(count => Count(rng.between(0, count))))
+    rest = List.filled_by(20, r => List.filled_by(4, c => Count(all[r][c] - half[r][c])))
+    release.sums.push(Sum { whole: 0, parts: [release.tables.size, release.tables.size + 1] })
+    release.tables.append([table_of(half), table_of(rest)])
+  }
+
+  expect further_spots(release).all(((_, row, _)) => row < all.size)
 }

@@ -4,10 +4,10 @@
 // In one table a move is a loop, and hiding.stet finds the best. With sums it can branch, and can
 // shift a figure by more than one, and no quick method is known that's always right. So this shifts
 // the star by one, picks an equation that's then off, and tries each figure that would bring it
-// nearer, until none is off. Every move can be reached like that. Each step keeps only the most
+// nearer, until none is off. Each step keeps only the most
 // promising drafts, and the search starts again with more of them while it may do more work.
 import ./counts { Count, Table }
-import ./equations { Figure, System }
+import ./equations { Equation, Figure, System }
 
 // What would be newly hidden. The fields are compared in order, so totals are the last resort.
 data Price { totals: Int = 0, cells: Int = 0, students: Int = 0 }
@@ -28,7 +28,22 @@ fn Price.plus(self, other: Price) -> Price {
 }
 
 // Drafts are ranked by this and not by their prices, or one that needs a total would never be kept.
-fn Price.bulk(self) -> Int { @cells + 2 * @totals }
+fn Price.bulk(self) -> Int { 20 * @cells + 40 * @totals }
+
+// An open gap counts for as much as a total, or a draft would sooner wander through the stars for
+// nothing than pay to close it. But a figure that's in many sums opens a gap in each, so those
+// share one gap's bulk, or no draft would shift it.
+fn gap_bulks(system: System) -> List<Int> {
+  var sum_counts = List.filled(system.figures.size, 0)
+  for equation in system.equations {
+    for term in equation.terms { sum_counts[term.figure] += Int(equation.is_of_sum) }
+  }
+
+  system.equations.map(equation => {
+    most = equation.terms.map(term => sum_counts[term.figure]).max() else panic("it has terms")
+    Price { totals: 1, cells: 1 }.bulk() / if equation.is_of_sum { most } else { 1 }
+  })
+}
 
 pub data Shift { figure: Size, amount: Int }
 
@@ -49,8 +64,11 @@ fn Draft.shift_of(self, figure: Size) -> Int {
 // same counts always get the same stars. A million takes about a fiftieth of a second.
 const first_reserve = 100_000_000
 const reserve_per_search = 5000
+const last_try_work = 5_000_000
 
 fn work_allowed(width: Int) -> Int { 50_000 + 2000 * width }
+
+const first_width = 4
 
 // Passes of up to this width are made even if the reserve has run out.
 const assured_width = 16
@@ -64,6 +82,7 @@ pub type Finder {
   // The steps that narrow a gap, by its side and cheapest first. Of those that cost nothing, the
   // last to be hidden comes first, since it's likely to have stars around it.
   steps: List<List<Shift>>,
+  gap_bulks: List<Int>,
   // The work that's left for wide passes, which all the searches share.
   reserve: Int = first_reserve,
 }
@@ -75,7 +94,7 @@ pub fn Finder.new(system: System, tables: [Table]) -> Finder {
 
   var effects = List.filled(prices.size, List<Gap>())
   var steps = List.filled(2 * system.equations.size, List<Shift>())
-  for equation, terms in system.equations {
+  for equation, Equation { terms, .. } in system.equations {
     for term in terms.sorted_by(term => prices[term.figure]) {
       effects[term.figure].push(Gap { equation, amount: term.weight })
       for amount in [1, -1] {
@@ -86,7 +105,13 @@ pub fn Finder.new(system: System, tables: [Table]) -> Finder {
     }
   }
 
-  Finder { counts: system.figures.map(figure => figure.count), prices, effects, steps }
+  Finder {
+    counts: system.figures.map(figure => figure.count),
+    prices,
+    effects,
+    steps,
+    gap_bulks: gap_bulks(system),
+  }
 }
 
 // Returns false if the figure was hidden already.
@@ -134,14 +159,14 @@ type Rank = (Int, Int)
 
 // Returns none if the draft can't be finished for less than `limit`.
 fn Finder.rank(self, draft: Draft, limit: Price) -> Rank? {
-  // An open gap counts for as much as a total, or a draft would sooner wander through the stars for
-  // nothing than pay to close it. A figure may close several gaps, so each has half of its price.
-  var bulk = 2 * draft.price.bulk(), students = draft.price.students
+  var bulk = draft.price.bulk(), students = draft.price.students
   for gap in draft.gaps {
     next = try @steps[gap.side()].first_where(step => @allows(draft, step))
     least = if draft.shift_of(next.figure) == 0 { @prices[next.figure] } else { Price {} }
     if draft.price.plus(least) >= limit { return none }
-    bulk += least.bulk() + 6 * gap.amount.abs()
+
+    // One figure may close several gaps, so each is given only half of its price.
+    bulk += least.bulk() / 2 + @gap_bulks[gap.equation] * gap.amount.abs()
     students += least.students / 2
   }
 
@@ -215,8 +240,8 @@ fn Search.narrowed(edit self, take found: List<(Rank, Draft)>, width: Int) -> Li
 }
 
 // Returns whether it left nothing untried.
-fn Search.pass(edit self, star: Size, width: Int) -> Bool {
-  max_work = @work + work_allowed(width)
+fn Search.pass(edit self, star: Size, width: Int, allowed: Int) -> Bool {
+  max_work = @work + allowed
   @has_skipped = false
   @paid.clear()
 
@@ -238,9 +263,9 @@ fn Search.pass(edit self, star: Size, width: Int) -> Bool {
 }
 
 fn Finder.search(edit self, star: Size, limit: Price, max_width: Int) -> List<Shift>? {
-  var search = Search { finder: self, limit }, width = 4
+  var search = Search { finder: self, limit }, width = first_width
   while width <= max_width and (width <= assured_width or search.work < @reserve) {
-    if search.pass(star, width) or search.limit == Price {} { break }
+    if search.pass(star, width, work_allowed(width)) or search.limit == Price {} { break }
     width *= 4
   }
 
@@ -256,5 +281,11 @@ pub fn Finder.free_move(edit self, star: Size, max_width: Int) -> List<Shift>? {
 
 // Looks for the move of this star that needs the least to be hidden.
 pub fn Finder.cheap_move(edit self, star: Size, max_width: Int) -> List<Shift>? {
-  @search(star, Price { totals: Int.max_value() }, max_width)
+  limit = Price { totals: Int.max_value() }
+  if @search(star, limit, max_width) is some(shifts) { return shifts }
+
+  // A move through dozens of tables is too long for the usual passes.
+  var search = Search { finder: self, limit }
+  _ = search.pass(star, first_width, last_try_work)
+  search.best
 }
