@@ -32,6 +32,8 @@ claim before comparison.compare(_, tables, _) {
   }
 }
 
+claim before read_sums(options, _) { cli.read<Options>(_, _, _, _, _) returned options }
+
 // The old writer is given the text of the COUNTS file.
 claim before comparison.compare(counts_csv, _, _) {
   any cli.read<Options>(_, _, _, _, _) returned options {
