@@ -53,10 +53,91 @@ The old programs are in legacy/. `python3 legacy/old_writer.py tmp/counts.csv` p
 output. Run by itself, it refuses a cell of over 131,072 characters. This command lifts that limit
 for it.
 
+## Tables that add up
+If you publish All, Girls and Boys, then All minus Boys gives Girls. Say so with `--sums`, and the
+tables are protected together.
+
+    cat > tmp/counts.csv <<END
+    table,school,category,count
+    All,Alder,Below,12
+    All,Alder,Meets,78
+    All,Birch,Below,26
+    All,Birch,Meets,105
+    Girls,Alder,Below,3
+    Girls,Alder,Meets,40
+    Girls,Birch,Below,12
+    Girls,Birch,Meets,55
+    Boys,Alder,Below,9
+    Boys,Alder,Meets,38
+    Boys,Birch,Below,14
+    Boys,Birch,Meets,50
+    END
+    cat > tmp/sums.csv <<END
+    table,by,part
+    All,sex,Girls
+    All,sex,Boys
+    END
+    tmp/main tmp/counts.csv --sums tmp/sums.csv --out tmp/tables.txt --explanation tmp/private.txt
+
+Boys has no small count, but gets the same four stars as Girls:
+
+    All
+      Compared with the old writer: the same bytes.
+      Sum of Girls + Boys.
+      Nothing is hidden.
+
+    Girls
+      Compared with the old writer: 3 more stars, and no other change.
+      Small counts:
+        Alder / Below = 3
+      Hidden to protect Alder / Below in Girls:
+        Alder / Meets = 40
+        Birch / Below = 12
+        Birch / Meets = 55
+
+    Boys
+      Compared with the old writer: 4 more stars, and no other change.
+      Hidden to protect Alder / Below in Girls:
+        Alder / Below = 9
+        Alder / Meets = 38
+        Birch / Below = 14
+        Birch / Meets = 50
+
+Lines with the same `table` and `by` make one sum: that table is the sum of those parts, cell by
+cell. Schools and categories are matched by name, and one that a table lacks counts as 0 there. A
+table may be in any number of sums, on either side, as when districts make regions and regions make
+a state. A sum that doesn't add up is refused, with a school and a category where it's off.
+
+Three tables of 2,000 schools and 4 categories take about a second, and so does a region of 200
+districts. They can take ten seconds if half of the counts are 1.
+
+**What a sum can't describe.** These shared students aren't protected:
+- Groups that overlap, such as Girls and Low income, or that are only some of a table's students,
+  such as Girls without Boys. Add the table of the rest, which is then published too.
+- Parts that only match once they're added, such as Girls + Boys = Low income + Other income, unless
+  All is among the tables.
+- A row that's another table's totals, such as a district's row in a table of districts.
+- The same students under other names or in other categories, such as Pass for Meets + Exceeds.
+- A school or category that's the sum of others in its own table.
+- Tables in another file or an earlier edition.
+
+**When more is hidden than has to be.** No quick method can always tell whether a star is safe among
+sums. So the search looks for other numbers that would fit, with a limit on its work, and takes the
+star to be unsafe if it finds none. The limit isn't a time, so the same files get the same stars.
+- Tables that are already safe may get more stars, if the only other numbers that fit are hard to
+  find, as when they differ in hundreds of cells at once, or must steer round many stars that are 1
+  or 2. None of 30,000 small made-up releases did.
+- A small count may hide more than the least that it could, mostly in tables with thousands of small
+  counts, or with many sums.
+- If no choice is found at all, the count's school and category are hidden in all the joined tables
+  where they have students, along with their totals. That's been seen with a table that's split in
+  16 ways or more, and with 200 parts that all have the same 200 schools.
+
 ## When students appear twice
-The input can't say which students are the same, so two rules guess. They move no star, and only add
-lines to a table's explanation. A run with any such line saves both files, exits with 0, and prints
-this on standard error, so keep that stream out of what you publish:
+Apart from sums, the input can't say which students are the same, so two rules guess. They go by the
+final stars, with or without `--sums`. They move no star, and only add lines to a table's
+explanation. A run with any such line saves both files, exits with 0, and prints this on standard
+error, so keep that stream out of what you publish:
 
     school-results: read the warnings in the explanation before you publish
 
@@ -75,7 +156,8 @@ This rule misses:
   split the same students into other categories, or more of them.
 - The Total row, which is no school, even if it's a row of another table.
 - Subtracting one table's totals from another's. If a region is a district and one more school, that
-  gives the school's counts, even when both tables hide the same cells.
+  gives the school's counts, even when both tables hide the same cells. To prevent that, give the
+  school a table of its own, and list the sum.
 - Tables in another file or an earlier edition.
 
 **A sum under another name.** A table with at least two schools and two categories is checked for a
@@ -93,21 +175,25 @@ This rule misses:
 - A sum of which only one part has students, and any sum in a table of one school or one category.
 
 ## How sure you can be
-Each table is protected by itself, against exact arithmetic on what it shows. A reader may still
-narrow a star to a range. They may even find its exact value:
-- From students who appear twice, whether or not you were warned.
+The tables are protected against exact arithmetic on what they show and on the sums that you gave. A
+reader may still narrow a star to a range. They may even find its exact value:
+- From students who appear twice in a way that no sum describes, whether or not you were warned.
 - From another edition. Each run stands alone, so correcting one count can move the stars.
 - From knowing how cells are chosen. Running this program on every table that fits gave away a small
   count in about 3% of 500 random tables of three schools and three categories.
 - From knowing how large a total may be, if a hidden one is at the limit of 999,999,999.
 
-Here a star *can be worked out* if it has the same value in every table that adds up, has the
-numbers that are shown, and has at least 1 behind each star. src/guessing.stet defines that.
+Here a star *can be worked out* if it has the same value in all sets of tables that add up, keep
+the sums, have the numbers that are shown, and have at least 1 behind each star. src/guessing.stet
+and src/joint_guessing.stet define that.
 
 **Proved**
 - Each total is the sum of its row or column of counts.
 - Among the cells chosen for publishing, none shows a number from 1 to 4, and every visible one
   equals its count or total.
+- A sum is accepted only if it adds up in every cell. One that's refused for not adding up is off at
+  the place that's named, and that refusal quotes only names.
+- A table that's in no sum gets the same cells as it does without `--sums`.
 - The saved text is made from those cells alone. With the same cells hidden, a table's text is the
   same whatever is behind its stars, so padding can't hint at a hidden number.
 - Only text that has passed the comparison with the old writer is saved as the tables, and only at
@@ -131,10 +217,11 @@ numbers that are shown, and has at least 1 behind each star. src/guessing.stet d
 **Checked on every run,** which saves nothing if a check fails. The search for cells to hide isn't
 proved. What's proved is that no table can skip these checks, and that one which passes has these
 properties.
-- No star can be worked out, even by combining totals, and no zero is hidden.
+- No star can be worked out, even by combining the rows, columns and sums of all the tables, and no
+  zero is hidden.
 - No row or column has exactly one hidden cell. Its total counts as one of its cells.
-- A table has further stars only if a small count could be worked out without them. Otherwise it has
-  the old writer's bytes.
+- A table that's in no sum has further stars only if a small count could be worked out without them.
+  Otherwise it has the old writer's bytes.
 - The old reader finds exactly the chosen cells in the new text.
 - Every count and total that isn't small, shown or not, is the one that the old writer gets from the
   same CSV file.
@@ -143,11 +230,14 @@ properties.
 - The search always finds cells that pass the checks, in time that grows with the number of schools.
 - Each small count gets further stars only if it could have been worked out, and then as few as
   NOTES.md says. Small tables are compared with a brute-force guesser and a slow model.
+- Tables that sums join keep the old writer's bytes unless a small count could have been worked out,
+  and in simple releases hide as little as NOTES.md says. Small releases are compared with a
+  brute-force guesser.
 - Looking for warnings stays quick when a school is in 20,000 tables.
-- Reading the CSV file, and that other columns change nothing, however long they are. The comparison
-  can't tell one small count from another, as both are stars.
+- Reading the CSV files, so that no sum is lost, and that other columns change nothing, however long
+  they are. The comparison can't tell one small count from another, as both are stars.
 - No other error message quotes a count. Damaged files, which reach the CSV reader's errors too,
   have to get the same refusal with other counts in them.
-- The explanation's other wording, its file's permissions, the refusal to save over COUNTS, and
-  saving when the disk fails.
+- The explanation's other wording, its file's permissions, the refusal to save over COUNTS or SUMS,
+  and saving when the disk fails.
 - The Python programs, and cutting each output into its tables to compare their bytes.

@@ -4,8 +4,8 @@
 // In one table a move is a loop, and hiding.stet finds the best. With sums it can branch, and can
 // shift a figure by more than one, and no quick method is known that's always right. So this shifts
 // the star by one, picks an equation that's then off, and tries each figure that would bring it
-// nearer, until none is off. Each step keeps only the most
-// promising drafts, and the search starts again with more of them while it may do more work.
+// nearer, until none is off. Each step keeps only the most promising drafts, and the search starts
+// again with more of them while it may do more work.
 import ./counts { Count, Table }
 import ./equations { Equation, Figure, System }
 

@@ -1,5 +1,5 @@
-// Looks for students who seem to appear twice. Each table is protected by itself, so these are only
-// warned of, and no star moves.
+// Looks for students who seem to appear twice. Only the owner's sums say which really do, so these
+// are only warned of, and no star moves.
 import ./counts { Cell, Count, Table }
 import ./protection { Protected }
 

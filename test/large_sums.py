@@ -82,6 +82,7 @@ assert Path("tables.txt").read_text() == old_writer.write(Path("counts.csv").rea
 
 # A region of 200 districts, some of which are one school.
 districts = {
-    f"D{d}": draw([f"S{d}.{r}" for r in range(random.randint(1, 19))], range(40)) for d in range(200)
+    f"D{d}": draw([f"S{d}.{r}" for r in range(random.randint(1, 19))], range(40))
+    for d in range(200)
 }
 expect_few(publish(districts), 2)
