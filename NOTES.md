@@ -1,22 +1,30 @@
 # Notes
 
 ## Open questions
-None.
+**May a shown count have `*` for its percent when its row's total is starred?** The ticket for
+`--percents` stars only the percents of starred counts, but that breaks rule 3. A count of 30 that's
+30.9% has a total of 97, and the Total column then gives away the small school that this star was
+protecting. So those percents are starred too, except for a count of 0, which is `0.0` of any total.
+That includes large rows, where the percent might only narrow the total to a range. Choosing by the
+hidden total would make the choice itself a clue to it.
 
 ## Rules that must always hold
 1. No count of 1 to 4 students is ever published.
 2. No row or column with a visible total has exactly one hidden cell.
-3. Nobody can work out a hidden number exactly from all the published tables and the given sums.
+3. Nobody can work out a hidden number exactly from all the published tables, their percents and the
+   given sums.
 4. Every visible number equals the source count, or the sum of the source counts for a total.
 5. Padding never hints at a hidden number's size.
 6. A table that needs no extra hiding matches the old writer's bytes. Tables that sums join are
    judged together, and get more stars if it would be slow to tell that they need none.
-7. The private explanation never ends up in the public file.
+7. The private explanation never ends up in a public file.
 8. Whenever one table shows a cell that another hides for the same school, the explanation of the
    one that hides it has a warning.
 9. A warning never changes or enters the published tables.
 10. No warning or message quotes a count.
 11. A table that's in no sum has the same published bytes as without `--sums`.
+12. Every percent that's shown is right for the source counts.
+13. The tables and the explanation have the same bytes with or without `--percents`.
 
 ## Other rules
 - A small group is 1 to 4 students, in a total too, and 0 is shown.
@@ -44,8 +52,11 @@ None.
   other name is refused for looking like a sum.
 - Other columns in the CSV file are ignored, however long their cells are.
 - An error message may quote names, but never what an old program said as it failed.
-- A new explanation file is first made empty, to see whether it's the public file by another name.
-  So a run that's refused for that, or that fails while saving, may leave an empty file.
+- A new file for the explanation or the percents is first made empty, to see whether it's another
+  output by another name. So a run that's refused for that, or that fails while saving, may leave an
+  empty file.
+- The percents are saved after the explanation and before the tables. If they can't be saved, even
+  because their path makes no sense, the exit code is 3 and the tables are left as they were.
 - Small counts are protected in reading order. Each hides the fewest further totals, then the fewest
   cells, then the fewest students. That needn't give the fewest stars for the table as a whole. In
   tables that sums join, that's counted over all of them, and is only an aim.
