@@ -1,7 +1,7 @@
-// school-results COUNTS [--sums SUMS] --out TABLES --explanation PRIVATE
+// school-results COUNTS [--sums SUMS] --out TABLES --explanation PRIVATE [--percents PERCENTS]
 //
-// Writes the tables of student counts that the department publishes, and a private explanation of
-// their stars.
+// Writes the tables of student counts that the department publishes, their percents, and a private
+// explanation of their stars.
 import cli
 import io
 import system
@@ -10,7 +10,8 @@ import ./counts { Table }
 import ./explanation
 import ./layout
 import ./overlap
-import ./protection
+import ./percents
+import ./protection { Protected }
 import ./source
 import ./sums { Sum }
 
@@ -91,13 +92,15 @@ data Options {
   sums: cli.File?,        // a CSV file of tables that add up, with the columns table, by and part
   out: cli.File,          // where to save the tables, which are public
   explanation: cli.File,  // where to save the explanation, which is private
+  percents: cli.File?,    // where to save a CSV file of percents, which is public
 }
 
 Options is cli.Cli {
   counts as "COUNTS",
   sums as "--sums SUMS",
   out as "--out TABLES",
-  explanation as "--explanation PRIVATE"
+  explanation as "--explanation PRIVATE",
+  percents as "--percents PERCENTS"
 }
 
 table Stage | exit_code: u8 {
@@ -111,6 +114,7 @@ data Failure { stage: Stage, message: Text }
 const notice: LogLine = "school-results: read the warnings in the explanation before you publish"
 const shared_file = "COUNTS, --out and --explanation have to be three different files"
 const shared_sums = "SUMS, --out and --explanation have to be three different files"
+const shared_percents = "--percents and each other input or output have to be different files"
 
 // `is_within` also compares files that don't exist yet.
 fn is_same_place(one: Path, other: Path) -> Bool {
@@ -160,6 +164,20 @@ fn read_sums(options: Options, sources: [Table]) -> List<Sum> {
   }
 }
 
+// The other files have been looked up by now, so a path that fails here is one that can't be saved.
+// Of two outputs, the one that's saved later is looked up first. Otherwise another run could
+// replace both in between, and the second could get the first's old inode and be taken for it.
+fn refuse_shared_percents(options: Options) {
+  file = options.percents else return
+  path = file.path()
+  if is_same_place(path, options.counts.path())
+      or (options.sums is some(summed) and is_same_place(path, summed.path()))
+      or is_same_place(options.out.path(), path)
+      or is_same_place(path, options.explanation.path()) {
+    fail Failure { stage: :reading, message: shared_percents }
+  }
+}
+
 // If one name is a link to the other, which is missing, that only shows once the file is there. So
 // it's made empty first, and a failure at any point leaves nothing private under the public name.
 fn refuse_linked_outputs(out: Path, private: Path) {
@@ -173,10 +191,26 @@ fn refuse_linked_outputs(out: Path, private: Path) {
   if io.is_same_file(out, private) { fail Failure { stage: :reading, message: shared_file } }
 }
 
-// The explanation goes first, so that there are never new tables without one.
-fn save(out: Path, published: Str, private: Path, explained: Str) {
+// Likewise for a link between the percents and either other output.
+fn refuse_linked_percents(path: Path, out: Path, private: Path) {
+  if io.stat(path) is none { io.save(path, "") }
+  if io.is_same_file(out, path) or io.is_same_file(path, private) {
+    fail Failure { stage: :reading, message: shared_percents }
+  }
+}
+
+// The explanation goes first and the tables last, so that there are never new tables without the
+// other files.
+fn save(options: Options, tables: [Protected], published: Str, explained: Str) {
+  (out, private) = (options.out.path(), options.explanation.path())
   refuse_linked_outputs(out, private)
+  if options.percents is some(file) { refuse_linked_percents(file.path(), out, private) }
+
   io.save_private(private, explained)
+  if options.percents is some(file) {
+    io.save(file.path(), percents.document(tables.map(done => done.public)))
+  }
+
   io.save(out, published)
 }
 
@@ -197,6 +231,10 @@ fn run(options: Options) -> Bool {
   }
 
   given = read_sums(options, sources)
+  refuse_shared_percents(options) catch io.Error(e) {
+    fail Failure { stage: :saving, message: "{e}" }
+  }
+
   tables = protection.protect_all(sources, given)
   published = layout.document(tables.map(done => layout.table_text(done.public)))
   outcomes = comparison.compare(counts_csv, tables, published) catch e {
@@ -205,7 +243,7 @@ fn run(options: Options) -> Bool {
 
   warnings = overlap.warnings(tables)
   explained = explanation.text(tables, outcomes, warnings, published, given)
-  save(out, published, private, explained) catch io.Error(e) {
+  save(options, tables, published, explained) catch io.Error(e) {
     fail Failure { stage: :saving, message: "{e}" }
   }
 

@@ -147,15 +147,18 @@ test "two runs at once leave whole files" with scenarios {
   with_tool(() => scenarios.check_concurrent(command, command))
 }
 
+fn make_link(link: Str, target: Str) {
+  scenarios.main_host().edit_disk(disk => {
+    with Fs, Disk, FileInfo, FileControl = edit disk {
+      file_details.make_symlink(system.any_path(target), "./{link}")
+    }
+  })
+}
+
 test "whatever fails, a link never brings the explanation to the public name" with scenarios {
   (link, target) = each(("why.txt", "tables.txt"), ("tables.txt", "why.txt"))
   with_tool(() => {
-    scenarios.main_host().edit_disk(disk => {
-      with Fs, Disk, FileInfo, FileControl = edit disk {
-        file_details.make_symlink(system.any_path(target), "./{link}")
-      }
-    })
-
+    make_link(link, target)
     result = simulate(() => run_command(command))
     expect result.exit_code != 0
     expect (read_file("tables.txt") else "") == ""
@@ -1098,4 +1101,162 @@ test "a release is safe and explained, and a table in no sum is as before" (seed
     expect written.map(line => copy line) == owed
     expect result == if owed.is_empty() { CommandResult {} } else { warned }
   })
+}
+
+const with_percents = "{command} --percents percents.csv"
+
+const percents_csv = """
+  table,school,category,percent
+  Reading,Alder,Below,*
+  Reading,Alder,Meets,*
+  Reading,Birch,Below,*
+  Reading,Birch,Meets,*
+  Reading,Total,Below,13.6
+  Reading,Total,Meets,86.4
+  Maths,Alder,Entered,100.0
+  Maths,Total,Entered,100.0
+
+  """
+
+fn refused_as_shared() -> CommandResult {
+  refused(2, "--percents and each other input or output have to be different files")
+}
+
+test "the percents are saved, and the other files stay the same" with scenarios {
+  with_tool(() => {
+    expect run_command(with_percents) == CommandResult {}
+    expect read_file("percents.csv") == percents_csv
+    expect read_file("tables.txt") == published and read_file("why.txt") == explained
+  })
+}
+
+test "the README's first example has the ticket's percents" with scenarios {
+  cedar = "Reading,Cedar,Below,21\nReading,Cedar,Meets,104"
+  with_tool(() => {
+    write_file("counts.csv", counts_csv.replace("Maths,Alder,Entered,43", cedar))
+    expect run_command(with_percents) == CommandResult {}
+    expect read_file("percents.csv") == """
+      table,school,category,percent
+      Reading,Alder,Below,*
+      Reading,Alder,Meets,*
+      Reading,Birch,Below,*
+      Reading,Birch,Meets,*
+      Reading,Cedar,Below,16.8
+      Reading,Cedar,Meets,83.2
+      Reading,Total,Below,15.3
+      Reading,Total,Meets,84.7
+
+      """
+  })
+}
+
+test "the percents have the stars that a sum adds" with scenarios {
+  counted = counts_by_sex.lines().filter(line => not line.contains("Cedar")).join("\n") + """
+
+    All,Cedar,Below,50
+    All,Cedar,Meets,150
+    Girls,Cedar,Below,20
+    Girls,Cedar,Meets,80
+    Boys,Cedar,Below,30
+    Boys,Cedar,Meets,70
+    """
+  with_release(counted, sums_by_sex, () => {
+    expect run_command("{with_percents} --sums sums.csv") == CommandResult {}
+    expect read_file("percents.csv") == """
+      table,school,category,percent
+      All,Alder,Below,13.3
+      All,Alder,Meets,86.7
+      All,Birch,Below,19.8
+      All,Birch,Meets,80.2
+      All,Cedar,Below,25.0
+      All,Cedar,Meets,75.0
+      All,Total,Below,20.9
+      All,Total,Meets,79.1
+      Girls,Alder,Below,*
+      Girls,Alder,Meets,*
+      Girls,Birch,Below,*
+      Girls,Birch,Meets,*
+      Girls,Cedar,Below,20.0
+      Girls,Cedar,Meets,80.0
+      Girls,Total,Below,16.7
+      Girls,Total,Meets,83.3
+      Boys,Alder,Below,*
+      Boys,Alder,Meets,*
+      Boys,Birch,Below,*
+      Boys,Birch,Meets,*
+      Boys,Cedar,Below,30.0
+      Boys,Cedar,Meets,70.0
+      Boys,Total,Below,25.1
+      Boys,Total,Meets,74.9
+
+      """
+  })
+}
+
+test "no percents are saved after a refusal or a failed comparison" with scenarios {
+  Legacy.write.answer_next(published.replace("67", "68"))
+  with_tool(() => {
+    expect run_command(with_percents).exit_code == 1
+    expect run_command("{with_percents} --sums missing.csv").exit_code == 2
+    write_file("counts.csv", "{counts_csv}\nMaths,Birch,Entered,many")
+    expect run_command(with_percents).exit_code == 2
+    expect read_file("percents.csv") is none
+  })
+}
+
+test "percents that can't be saved are reported, and no tables are saved" with scenarios {
+  (path, reason) = each(
+    ("missing/percents.csv", "no such file or folder"),
+    ("counts.csv/percents.csv", "it isn't a folder"),
+  )
+  with_tool(() => {
+    expect run_command("{command} --percents {path}") == refused(3, "\"{path}\": {reason}")
+    expect read_file("tables.txt") is none
+  })
+}
+
+test "the percents can't be saved over any other file" with scenarios {
+  path = each("", "./") + each("counts.csv", "sums.csv", "tables.txt", "why.txt")
+  with_release(counts_by_sex, sums_by_sex, () => {
+    expect run_command("{with_sums} --percents {path}") == refused_as_shared()
+    expect read_file("counts.csv") == counts_by_sex and read_file("sums.csv") == sums_by_sex
+    expect read_file("tables.txt") is none and read_file("why.txt") is none
+  })
+}
+
+test "the percents can't be linked to another output that isn't there yet" with scenarios {
+  other = each("tables.txt", "why.txt")
+  (link, target) = each(("percents.csv", other), (other, "percents.csv"))
+  with_tool(() => {
+    make_link(link, target)
+    expect run_command(with_percents) == refused_as_shared()
+    expect read_file(target) == ""
+  })
+}
+
+test "whatever fails, a link never joins the percents to another output" with scenarios {
+  other = each("tables.txt", "why.txt")
+  (link, target) = each(("percents.csv", other), (other, "percents.csv"))
+  with_tool(() => {
+    make_link(link, target)
+    expect simulate(() => run_command(with_percents)).exit_code != 0
+    expect (read_file(target) else "") == ""
+  })
+}
+
+test "whatever fails, the percents are whole, and new tables have them" with scenarios {
+  with_tool(() => {
+    for name in ["tables.txt", "why.txt", "percents.csv"] { write_file(name, "old") }
+    result = simulate(() => run_command(with_percents))
+    saved = (read_file("why.txt"), read_file("percents.csv"), read_file("tables.txt"))
+    expect saved == (explained, percents_csv, published)
+      or (result.exit_code != 0
+        and (saved == ("old", "old", "old")
+          or saved == (explained, "old", "old")
+          or saved == (explained, percents_csv, "old")))
+  })
+}
+
+test "two runs at once leave whole percents" with scenarios {
+  with_tool(() => scenarios.check_concurrent(with_percents, with_percents))
 }
