@@ -1260,3 +1260,53 @@ test "whatever fails, the percents are whole, and new tables have them" with sce
 test "two runs at once leave whole percents" with scenarios {
   with_tool(() => scenarios.check_concurrent(with_percents, with_percents))
 }
+
+// Tries every percent, and takes the nearest, or the higher of two.
+fn model_percent(count: Int, total: Int) -> Text {
+  if total == 0 { return "" }
+  var best = 0
+  for tenths in 0..=1000 {
+    if (tenths * total - 1000 * count).abs() <= (best * total - 1000 * count).abs() {
+      best = tenths
+    }
+  }
+
+  "{best / 10}.{best % 10}"
+}
+
+fn model_percents(tables: [Table], stars: [Spot]) -> Text {
+  var text = "table,school,category,percent\n"
+  for t, drawn in tables {
+    last = drawn.names.categories.size
+    for r, school in drawn.names.rows() {
+      for c, category in drawn.names.categories {
+        (count, total) = (drawn.figures[r][c], drawn.figures[r][last])
+        is_star = stars.has((t, r, c)) or (count > 0 and stars.has((t, r, last)))
+        percent = if is_star { "*" } else { model_percent(count, total) }
+        text.add("{drawn.names.title},{school},{category},{percent}\n")
+      }
+    }
+  }
+
+  text
+}
+
+test "any release has the model's percents, and they change nothing else" (seed: u64)
+    with scenarios {
+  set_time_limit(120s)
+  var rng = random.new(seed)
+  shape = Shape.all[rng.below(Shape.all.size)]
+  size = (rng.between(1, 3), rng.between(1, 4))
+  release = releases.draw(edit rng, shape, size, [0, 0, 0, 1, 2, 5, 11, 75], rng.below(3) == 0)
+  plain = if rng.below(2) == 0 { command } else { with_sums }
+  with_release(csv_of(release.tables), sums_csv_of(release), () => {
+    result = run_command(plain)
+    (tables, why) = (read_file("tables.txt") else "", read_file("why.txt"))
+    for name in ["tables.txt", "why.txt"] { scenarios.remove_file(name) }
+
+    expect run_command("{plain} --percents percents.csv") == result
+    expect read_file("tables.txt") == tables and read_file("why.txt") == why
+    stars = stars_in(tables.split_text("\n\n").list())
+    expect read_file("percents.csv") == model_percents(release.tables, stars)
+  })
+}

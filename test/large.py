@@ -1,9 +1,11 @@
 #!/usr/bin/env python3
 """Runs the built program on large inputs, and checks the rules on what the old reader sees."""
+import csv
 import os
 import random
 import subprocess
 import sys
+from decimal import ROUND_HALF_UP, Decimal
 from pathlib import Path
 
 sys.dont_write_bytecode = True
@@ -14,7 +16,7 @@ import old_reader
 random.seed(1)
 
 
-def publish(tables):
+def publish(tables, *options):
     """Returns each table's true figures, with the cells that were published for it."""
     with open("counts.csv", "w") as file:
         file.write("table,school,category,count\n")
@@ -22,7 +24,7 @@ def publish(tables):
             for r, row in enumerate(rows):
                 file.writelines(f"T{t},S{r},c{c},{count}\n" for c, count in enumerate(row))
 
-    arguments = ["counts.csv", "--out", "tables.txt", "--explanation", "why.txt"]
+    arguments = ["counts.csv", "--out", "tables.txt", "--explanation", "why.txt", *options]
     subprocess.run([os.environ["PROGRAM"], *arguments], check=True, timeout=60)
 
     for rows, table in zip(tables, old_reader.read(Path("tables.txt").read_text()), strict=True):
@@ -56,6 +58,24 @@ def check_stars_can_move(figures, cells):
     assert all(any(closes_loop(star, *move) for move in moves[star]) for star in stars)
 
 
+def check_percents(published):
+    """Compares percents.csv with Python's decimal arithmetic."""
+    owed = []
+    for figures, cells in published:
+        for (*counts, total), (*shown, shown_total) in zip(figures, cells, strict=True):
+            for count, cell in zip(counts, shown, strict=True):
+                if cell is None or (count > 0 and shown_total is None):
+                    owed.append("*")
+                elif total == 0:
+                    owed.append("")
+                else:
+                    exact = Decimal(100 * count) / total
+                    owed.append(str(exact.quantize(Decimal("0.1"), ROUND_HALF_UP)))
+
+    with open("percents.csv", newline="") as file:
+        assert [line["percent"] for line in csv.DictReader(file)] == owed
+
+
 def random_table(height, width, counts):
     return [[random.choice(counts) for _ in range(width)] for _ in range(height)]
 
@@ -64,7 +84,9 @@ mixes = [[0] * 9 + [1, 1, 2, 9, 50], [0, 1, 1, 1, 7], [1, 3, *range(5, 25)]]
 district_tables = [
     random_table(random.randint(1, 15), random.randint(1, 8), mix) for mix in mixes * 500
 ]
-for figures, cells in publish(district_tables):
+districts = list(publish(district_tables, "--percents", "percents.csv"))
+check_percents(districts)
+for figures, cells in districts:
     check_cells(figures, cells)
     check_stars_can_move(figures, cells)
 
@@ -78,8 +100,9 @@ for figures, cells in publish([national_table]):
 varied_table = random_table(25_000, 20, range(5, 200))
 for row in varied_table:
     row[random.randrange(20)] = 3
-for figures, cells in publish([varied_table]):
+for figures, cells in publish([varied_table], "--percents", "percents.csv"):
     check_cells(figures, cells)
+    check_percents([(figures, cells)])
 
 # One school is in every table, and only the last of them shows its second count.
 regions = [[[3, 40, 41], [12, 20, 30 + t]] for t in range(20_000)]

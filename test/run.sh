@@ -35,3 +35,23 @@ for names in '--out link --explanation target' '--out target --explanation link'
     test ! -s target
   done
 done
+
+# The percents can go to a pipe.
+"$PROGRAM" safe.csv --out tables.txt --explanation why.txt --percents /dev/stdout | cat > piped.csv
+grep -qx 'Reading,"Birch, Upper",Below,\*' piped.csv
+
+# They can't be saved over another file by a hard or a symbolic link.
+for target in safe.csv tables.txt why.txt; do
+  cp "$target" before
+  rm -f hard soft
+  ln "$target" hard
+  ln -s "$target" soft
+  for link in hard soft; do
+    code=0
+    "$PROGRAM" safe.csv --out tables.txt --explanation why.txt --percents $link 2> errors.txt ||
+      code=$?
+    test "$code" = 2
+    grep -q 'different files' errors.txt
+    cmp before "$target"
+  done
+done
