@@ -15,8 +15,8 @@ import ./protection { Protected }
 import ./source
 import ./sums { Sum }
 
-// The public file only ever gets text that has passed the comparison with the old writer.
-claim before io.save(_, saved, _) { comparison.compare(new_text: saved) returned _ }
+// The file of tables only ever gets text that has passed the comparison with the old writer.
+claim before save_tables(_, saved) { comparison.compare(new_text: saved) returned _ }
 
 // That text is made from the public sheets alone.
 claim before comparison.compare(_, tables, text) {
@@ -43,13 +43,13 @@ claim before comparison.compare(counts_csv, _, _) {
 }
 
 // The tables are saved at --out, and only once their own explanation has been saved.
-claim before io.save(path, _, _) {
+claim before save_tables(path, _) {
   any cli.read<Options>(_, _, _, _, _) returned options { path == options.out.path() }
 }
 
-claim before io.save(_, saved, _) {
+claim before save_tables(_, saved) {
   any explanation.text(_, _, _, published, _) returned explained {
-    published.bytes == saved and any io.save_private(_, kept) returned _ { kept == explained.bytes }
+    published == saved and any io.save_private(_, kept) returned _ { kept == explained.bytes }
   }
 }
 
@@ -73,8 +73,48 @@ claim before io.save_private(path, saved) {
   }
 }
 
+// Nor may it be --percents.
+claim before io.save_private(path, saved) {
+  any cli.read<Options>(_, _, _, _, _) returned options {
+    if options.percents is some(file) {
+      saved.is_empty() or refuse_linked_percents(file.path(), options.out.path(), path) returned _
+    }
+  }
+}
+
+// The percents are saved at --percents, and only after the comparison. That file is made empty, or
+// gets the percents of the sheets that were compared once it's been found not to be another file.
+claim before save_percents(path, saved) {
+  any cli.read<Options>(_, _, _, _, _) returned options {
+    options.percents is some(file)
+      and path == file.path()
+      and refuse_shared_percents(options) returned _
+      and any comparison.compare(_, tables, _) returned _ {
+        saved.is_empty()
+          or (saved == percents.document(tables.map(done => done.public))
+            and refuse_linked_percents(
+              path,
+              options.out.path(),
+              options.explanation.path(),
+            ) returned _)
+      }
+  }
+}
+
+// If they were asked for, no tables are saved without them.
+claim before save_tables(_, _) {
+  any cli.read<Options>(_, _, _, _, _) returned options {
+    options.percents is none or any comparison.compare(_, tables, _) returned _ {
+      any save_percents(_, saved) returned _ {
+        saved == percents.document(tables.map(done => done.public))
+      }
+    }
+  }
+}
+
 // Nothing else writes a file.
 claim never uses files except [files.read, io.save, io.save_private]
+claim never uses io.save except [save_tables, save_percents]
 
 // Nothing is printed but the help and one message, so no other code can show a count.
 claim never uses Stdout except [cli.read, cli.report]
@@ -83,7 +123,7 @@ claim before io.report(_, _) { not io.report called }
 
 // The only message of a run that succeeds has fixed words, and comes after the tables are saved.
 claim before io.report(code, message) {
-  if code == 0 { io.save returned _ and message == notice }
+  if code == 0 { save_tables returned _ and message == notice }
 }
 
 // Writes tables of student counts, with small groups hidden.
@@ -168,6 +208,13 @@ fn read_sums(options: Options, sources: [Table]) -> List<Sum> {
 // Of two outputs, the one that's saved later is looked up first. Otherwise another run could
 // replace both in between, and the second could get the first's old inode and be taken for it.
 fn refuse_shared_percents(options: Options) {
+  claim if succeeds and options.percents is some(named) {
+    is_same_place(named.path(), options.counts.path()) returned false
+      and if options.sums is some(summed) {
+        is_same_place(named.path(), summed.path()) returned false
+      }
+  }
+
   file = options.percents else return
   path = file.path()
   if is_same_place(path, options.counts.path())
@@ -193,10 +240,33 @@ fn refuse_linked_outputs(out: Path, private: Path) {
 
 // Likewise for a link between the percents and either other output.
 fn refuse_linked_percents(path: Path, out: Path, private: Path) {
-  if io.stat(path) is none { io.save(path, "") }
+  claim before io.is_same_file(_, _) {
+    io.stat(path) returned some(_) or save_percents(path, _) returned _
+  }
+
+  claim if succeeds {
+    io.is_same_file(out, path) returned false and io.is_same_file(path, private) returned false
+  }
+
+  if io.stat(path) is none { save_percents(path, "") }
   if io.is_same_file(out, path) or io.is_same_file(path, private) {
     fail Failure { stage: :reading, message: shared_percents }
   }
+}
+
+// These two have names so that the claims above can tell the public files apart.
+fn save_tables(path: Path, text: Str) {
+  claim before io.save(to, saved, _) { to == path and saved == text.bytes }
+  claim succeeds == io.save returned _
+
+  io.save(path, text)
+}
+
+fn save_percents(path: Path, text: Str) {
+  claim before io.save(to, saved, _) { to == path and saved == text.bytes }
+  claim succeeds == io.save returned _
+
+  io.save(path, text)
 }
 
 // The explanation goes first and the tables last, so that there are never new tables without the
@@ -208,15 +278,15 @@ fn save(options: Options, tables: [Protected], published: Str, explained: Str) {
 
   io.save_private(private, explained)
   if options.percents is some(file) {
-    io.save(file.path(), percents.document(tables.map(done => done.public)))
+    save_percents(file.path(), percents.document(tables.map(done => done.public)))
   }
 
-  io.save(out, published)
+  save_tables(out, published)
 }
 
 // Returns whether any students seem to appear twice.
 fn run(options: Options) -> Bool {
-  claim if succeeds { io.save returned _ }
+  claim if succeeds { save_tables returned _ }
 
   (input, out, private) = (options.counts.path(), options.out.path(), options.explanation.path())
   counts_csv = {
@@ -252,8 +322,8 @@ fn run(options: Options) -> Bool {
 
 fn main() -> u8 {
   // A run that saves its tables exits with 0, and speaks exactly if one of them has a warning.
-  claim not io.save returned _ or result == 0
-  claim not io.save returned _ or any overlap.warnings(_) returned found {
+  claim not save_tables returned _ or result == 0
+  claim not save_tables returned _ or any overlap.warnings(_) returned found {
     (io.report called) == any warnings in found { warnings.size > 0 }
   }
 

@@ -1,6 +1,8 @@
 // The public CSV file of each count's share of its row. It's made from Sheets alone, so it can't
 // tell a reader anything that the tables don't.
 import ./counts { Count }
+import ./guessing { Guess }
+import ./protection { Protected }
 import ./sheet { Sheet }
 
 type Percent = Decimal(1)
@@ -24,6 +26,41 @@ table percent_text(count: Count?, total: Count?) -> Text {
 
 fn percent_at(public: Sheet, row: Size, column: Size) -> Text {
   percent_text(public.cells[row][column], public.cells[row][public.names.categories.size])
+}
+
+// Whether the text is that count's share of the total, to the nearest tenth with halves going up.
+spec fn is_percent_of(text: Str, count: Int, total: Int) -> Bool {
+  if total == 0 { return text == "" }
+  Percent.read(text) is some(percent)
+    and 2 * total * percent.units - total <= 2000 * count < 2 * total * percent.units + total
+}
+
+// Every percent that's shown is right for the source counts. One has a star only if its count does,
+// or if its count isn't 0 and its total does.
+pub proof fn percents_are_right(done: Protected, row: Size, column: Size) {
+  require row <= done.source.names.schools.size, column < done.source.names.categories.size
+
+  spec (figures, cells) = (done.source.figures[row], done.public.cells[row])
+  spec last = done.source.names.categories.size
+  claim if cells[column] is none or (figures[column] > 0 and cells[last] is none) {
+    percent_at(done.public, row, column) == "*"
+  } else {
+    is_percent_of(percent_at(done.public, row, column), figures[column], figures[last])
+  }
+}
+
+// A reader's guess that fits a table fits its percents too. So they rule out no guess, and a star
+// that can't be worked out without them can't be with them, with or without sums.
+pub proof fn percents_rule_out_no_guess(done: Protected, guess: Guess, row: Size, column: Size) {
+  require row <= done.source.names.schools.size, column < done.source.names.categories.size
+  require guess.fits(done.source, done.public.cells)
+
+  claim percent_at(done.public, row, column) == "*"
+    or is_percent_of(
+      percent_at(done.public, row, column),
+      guess.figures[row][column],
+      guess.figures[row][done.source.names.categories.size],
+    )
 }
 
 // csv.Writer would also quote a name that starts with a byte-order mark.
