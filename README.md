@@ -53,6 +53,34 @@ The old programs are in legacy/. `python3 legacy/old_writer.py tmp/counts.csv` p
 output. Run by itself, it refuses a cell of over 131,072 characters. This command lifts that limit
 for it.
 
+## Percents
+`--percents` saves a CSV file to publish beside the tables, with or without `--sums`. It changes
+neither the tables nor the explanation. For the counts above:
+
+    tmp/main tmp/counts.csv --out tmp/tables.txt --explanation tmp/private.txt \
+      --percents tmp/percents.csv
+
+    table,school,category,percent
+    Reading,Alder,Below,*
+    Reading,Alder,Meets,*
+    Reading,Birch,Below,*
+    Reading,Birch,Meets,*
+    Reading,Cedar,Below,16.8
+    Reading,Cedar,Meets,83.2
+    Reading,Total,Below,15.3
+    Reading,Total,Meets,84.7
+
+- Each is a count's share of its row's total, with one decimal. Halves round up, so a row needn't
+  add up to 100. In a row with no students, the percent is empty.
+- A starred count has `*` for its percent. **So does any count above 0 whose row's total is
+  starred,** since a count of 30 that's 30.9% gives away a total of 97. Don't fill those in by hand.
+- A name is quoted only if it has a comma or a double quote, and is otherwise unchanged. So a
+  spreadsheet may take one that starts with `=` for a formula.
+
+The file can't be COUNTS, SUMS or another output, by any name. It's saved after the explanation and
+before the tables, so after an exit with 3 it may be newer than the tables. Run again before you
+publish either.
+
 ## Tables that add up
 If you publish All, Girls and Boys, then All minus Boys gives Girls. Say so with `--sums`, and the
 tables are protected together.
@@ -198,8 +226,14 @@ and src/joint_guessing.stet define that.
   same whatever is behind its stars, so padding can't hint at a hidden number.
 - Only text that has passed the comparison with the old writer is saved as the tables, and only at
   `--out`, after its explanation. The explanation is saved only at `--explanation`, and only once
-  the system has said that this isn't the same file as `--out`. Nothing else is written. Another
-  program that changes a link during the run isn't covered.
+  the system has said that this isn't the same file as `--out` or `--percents`. Nothing else is
+  written but the percents. Another program that changes a link during the run isn't covered.
+- Every percent that's shown is right for the source counts, and one is starred just where
+  "Percents" says. Any numbers that fit a table fit its percents too, so they help nobody to work
+  out a star. Putting each percent on a line with its names is only tested.
+- The percents are made from the published cells alone. They're saved only at `--percents`, after
+  the comparison, and once the system has said that this isn't another output. If they're asked
+  for, no tables are saved without them.
 - A table's explanation has one line for each star, with its true count, and no such line for a
   visible cell. It warns of a hidden total exactly when there is one. The names on those lines, and
   joining the lines into the file, are only tested.
@@ -233,6 +267,7 @@ properties.
 - Tables that sums join keep the old writer's bytes unless a small count could have been worked out,
   and in simple releases hide as little as NOTES.md says. Small releases are compared with a
   brute-force guesser.
+- The tables and the explanation have the same bytes with or without `--percents`.
 - Looking for warnings stays quick when a school is in 20,000 tables.
 - Reading the CSV files, so that no sum is lost, and that other columns change nothing, however long
   they are. The comparison can't tell one small count from another, as both are stars.
