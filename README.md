@@ -206,6 +206,8 @@ This rule misses:
 The tables are protected against exact arithmetic on what they show and on the sums that you gave. A
 reader may still narrow a star to a range. They may even find its exact value:
 - From students who appear twice in a way that no sum describes, whether or not you were warned.
+- From sums that weren't read. **Put all your sums in one file.** If `--sums` is given twice, only
+  the last file is read, and nothing tells you so.
 - From another edition. Each run stands alone, so correcting one count can move the stars.
 - From knowing how cells are chosen. Running this program on every table that fits gave away a small
   count in about 3% of 500 random tables of three schools and three categories.
@@ -215,44 +217,45 @@ Here a star *can be worked out* if it has the same value in all sets of tables t
 the sums, have the numbers that are shown, and have at least 1 behind each star. src/guessing.stet
 and src/joint_guessing.stet define that.
 
-**Proved**
+The proofs start from the counts and the sums as they were read. Reading the CSV files is only
+tested, and so is writing the results out as lines of the percents, the explanation and the error
+messages.
+
+**Proved about the public files**
 - Each total is the sum of its row or column of counts.
-- Among the cells chosen for publishing, none shows a number from 1 to 4, and every visible one
-  equals its count or total.
-- A sum is accepted only if it adds up in every cell. One that's refused for not adding up is off at
-  the place that's named, and that refusal quotes only names.
+- No cell shows a number from 1 to 4, and every visible one equals its count or total.
+- The tables and the percents are made from names and visible numbers alone. So padding can't hint
+  at what's behind a star.
+- Every percent that's shown is right for the counts, and stars go just where "Percents" says. The
+  percents help nobody to work out a star.
+- A sum is accepted only if it adds up in every cell. If it's refused for not adding up, it really
+  is off at the place that's named.
 - A table that's in no sum gets the same cells as it does without `--sums`.
-- The saved text is made from those cells alone. With the same cells hidden, a table's text is the
-  same whatever is behind its stars, so padding can't hint at a hidden number.
-- Only text that has passed the comparison with the old writer is saved as the tables, and only at
-  `--out`, after its explanation. The explanation is saved only at `--explanation`, and only once
-  the system has said that this isn't the same file as `--out` or `--percents`. Nothing else is
-  written but the percents. Another program that changes a link during the run isn't covered.
-- Every percent that's shown is right for the source counts, and one is starred just where
-  "Percents" says. Any numbers that fit a table fit its percents too, so they help nobody to work
-  out a star. Putting each percent on a line with its names is only tested.
-- The percents are made from the published cells alone. They're saved only at `--percents`, after
-  the comparison, and once the system has said that this isn't another output. If they're asked
-  for, no tables are saved without them.
-- A table's explanation has one line for each star, with its true count, and no such line for a
-  visible cell. It warns of a hidden total exactly when there is one. The names on those lines, and
-  joining the lines into the file, are only tested.
-- The warnings found for a table are exactly those that the two rules above call for, with the right
-  names and in order. So none is missed when one table shows a cell that another hides for the same
-  school. They hold only names, and are handed to the explanation. Writing them out as its lines is
-  only tested.
-- A run that saves its tables exits with 0. It then prints its one line if any such warning was
-  found, and otherwise nothing.
-- The refusal of a bad name or count is the same whatever the count is. The refusal of an incomplete
-  or oversized table quotes only names, and a failed comparison reports only its kind and a title.
-  The Stet code prints nothing but the help, or one error message, or that line about warnings.
-  Putting those refusals into the error message is only tested.
+
+**Proved about the explanation**
+- It lists each star once, with its true count, and lists no visible cell.
+- It warns of a hidden total exactly when there is one.
+- It's given exactly the warnings that the two rules in "When students appear twice" call for, with
+  the right names and in order. They quote no count. What those rules miss gets no warning.
+
+**Proved about saving and messages**
+- Nothing is written but the tables, the explanation and the percents, each at the path that you
+  gave for it.
+- The tables and the percents are saved only after the comparison with the old writer has passed.
+  The tables come last, so they never appear without the other files that you asked for.
+- Before the explanation or the percents are saved, the system has said that their file isn't one of
+  the other outputs. Another program that changes a link during the run isn't covered.
+- A run that saves its tables exits with 0. It prints its one line if either rule about students who
+  appear twice gave a warning, and otherwise nothing.
+- The Stet code prints nothing but the help, one error message, or that line.
+- These errors give away no count: a bad name or count, an incomplete or oversized table, a sum that
+  doesn't add up, and a failed comparison.
 
 **Checked on every run,** which saves nothing if a check fails. The search for cells to hide isn't
 proved. What's proved is that no table can skip these checks, and that one which passes has these
 properties.
-- No star can be worked out, even by combining the rows, columns and sums of all the tables, and no
-  zero is hidden.
+- No star can be worked out, even by combining the rows and columns of all the tables with the sums
+  that were read. No zero is hidden.
 - No row or column has exactly one hidden cell. Its total counts as one of its cells.
 - A table that's in no sum has further stars only if a small count could be worked out without them.
   Otherwise it has the old writer's bytes.
@@ -269,10 +272,10 @@ properties.
   brute-force guesser.
 - The tables and the explanation have the same bytes with or without `--percents`.
 - Looking for warnings stays quick when a school is in 20,000 tables.
-- Reading the CSV files, so that no sum is lost, and that other columns change nothing, however long
-  they are. The comparison can't tell one small count from another, as both are stars.
+- Good CSV files are accepted, no sum in the file is lost, and other columns change nothing, however
+  long they are. The comparison wouldn't notice a 2 that was read as a 3, as both are stars.
 - No other error message quotes a count. Damaged files, which reach the CSV reader's errors too,
   have to get the same refusal with other counts in them.
-- The explanation's other wording, its file's permissions, the refusal to save over COUNTS or SUMS,
-  and saving when the disk fails.
+- The explanation's wording and the names beside its stars, its file's permissions, the refusal to
+  save over COUNTS or SUMS, and saving when the disk fails.
 - The Python programs, and cutting each output into its tables to compare their bytes.
