@@ -1310,3 +1310,30 @@ test "any release has the model's percents, and they change nothing else" (seed:
     expect read_file("percents.csv") == model_percents(release.tables, stars)
   })
 }
+
+test "an option that's given twice is refused, and no file changes" with scenarios {
+  (option, first) = each(
+    ("--sums", "sums.csv"),
+    ("--out", "tables.txt"),
+    ("--explanation", "why.txt"),
+    ("--percents", "percents.csv"),
+  )
+  again = option + each(" ", "=") + each(first, "other.csv")
+  once = "{with_sums} --percents percents.csv"
+  line = each("{once} {again}", "{again} {once}")
+  with_release(counts_by_sex, sums_by_sex, () => {
+    write_file("other.csv", sums_by_sex)
+    result = run_command(line)
+    expect result.exit_code == 2 and result.stdout == ""
+    expect result.stderr.starts_with("school-results: {option} was given twice")
+    expect ["tables.txt", "why.txt", "percents.csv"].all(name => read_file(name) is none)
+    expect read_file("sums.csv") == sums_by_sex and read_file("other.csv") == sums_by_sex
+  })
+}
+
+test "a second file of counts is refused" with scenarios {
+  with_tool(() => {
+    expect run_command("{command} counts.csv").exit_code == 2
+    expect read_file("tables.txt") is none and read_file("why.txt") is none
+  })
+}
