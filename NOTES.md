@@ -25,6 +25,7 @@ hidden total would make the choice itself a clue to it.
 11. A table that's in no sum has the same published bytes as without `--sums`.
 12. Every percent that's shown is right for the source counts.
 13. The tables and the explanation have the same bytes with or without `--percents`.
+14. No run drops a file that the command line names.
 
 ## Other rules
 - A small group is 1 to 4 students, in a total too, and 0 is shown.

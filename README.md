@@ -134,7 +134,8 @@ Boys has no small count, but gets the same four stars as Girls:
 Lines with the same `table` and `by` make one sum: that table is the sum of those parts, cell by
 cell. Schools and categories are matched by name, and one that a table lacks counts as 0 there. A
 table may be in any number of sums, on either side, as when districts make regions and regions make
-a state. A sum that doesn't add up is refused, with a school and a category where it's off.
+a state. A sum that doesn't add up is refused, with a school and a category where it's off. Put all
+your sums in one file, since any option that's given twice is refused.
 
 Three tables of 2,000 schools and 4 categories take about a second, and so does a region of 200
 districts. They can take ten seconds if half of the counts are 1.
@@ -206,8 +207,6 @@ This rule misses:
 The tables are protected against exact arithmetic on what they show and on the sums that you gave. A
 reader may still narrow a star to a range. They may even find its exact value:
 - From students who appear twice in a way that no sum describes, whether or not you were warned.
-- From sums that weren't read. **Put all your sums in one file.** If `--sums` is given twice, only
-  the last file is read, and nothing tells you so.
 - From another edition. Each run stands alone, so correcting one count can move the stars.
 - From knowing how cells are chosen. Running this program on every table that fits gave away a small
   count in about 3% of 500 random tables of three schools and three categories.
@@ -276,6 +275,7 @@ properties.
   long they are. The comparison wouldn't notice a 2 that was read as a 3, as both are stars.
 - No other error message quotes a count. Damaged files, which reach the CSV reader's errors too,
   have to get the same refusal with other counts in them.
+- An option that's given twice is refused, even with the same file.
 - The explanation's wording and the names beside its stars, its file's permissions, the refusal to
   save over COUNTS or SUMS, and saving when the disk fails.
 - The Python programs, and cutting each output into its tables to compare their bytes.

@@ -327,7 +327,10 @@ fn main() -> u8 {
     (io.report called) == any warnings in found { warnings.size > 0 }
   }
 
-  options = cli.read<Options>("school-results") catch e { return cli.report(e) }
+  options = cli.read<Options>("school-results", reject_repeats: true) catch e {
+    return cli.report(e)
+  }
+
   has_overlap = run(options) catch e {
     return io.report(e.stage.exit_code, "school-results: {system.unquoted_line(e.message)}")
   }
