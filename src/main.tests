@@ -351,6 +351,58 @@ test "a run that fails doesn't ask for its warnings to be read" with scenarios {
   })
 }
 
+const two_subjects = """
+  table,school,category,count
+  Reading,Alder,Below,3
+  Reading,Alder,Meets,40
+  Reading,Birch,Below,30
+  Reading,Birch,Meets,0
+  Reading,Cedar,Below,0
+  Reading,Cedar,Meets,20
+  Maths,Alder,Below,20
+  Maths,Alder,Meets,23
+  Maths,Birch,Below,10
+  Maths,Birch,Meets,20
+  Maths,Cedar,Below,10
+  Maths,Cedar,Meets,10
+  """
+
+test "a run that hides a total asks for its warning to be read" with scenarios {
+  with_tool(() => {
+    write_file("counts.csv", two_subjects)
+    expect run_command(command) == warned
+    expect read_file("tables.txt") == """
+      Reading
+      School      Below      Meets      Total
+      ------  ---------  ---------  ---------
+      Alder           *         40          *
+      Birch           *          0          *
+      Cedar           0         20         20
+      ------  ---------  ---------  ---------
+      Total          33         60         93
+      * Not shown, to protect small groups.
+
+      Maths
+      School      Below      Meets      Total
+      ------  ---------  ---------  ---------
+      Alder          20         23         43
+      Birch          10         20         30
+      Cedar          10         10         20
+      ------  ---------  ---------  ---------
+      Total          40         53         93
+      * Not shown, to protect small groups.
+
+      """
+  })
+}
+
+test "a name that looks like a warning isn't one" with scenarios {
+  with_tool(() => {
+    write_file("counts.csv", counts_csv.replace("Alder", "Warning: Alder"))
+    expect run_command(command) == CommandResult {}
+  })
+}
+
 fn draw_count(edit rng: random.Rng) -> Count { Group.all[rng.below(Group.all.size)].count }
 
 // Four schools' counts in three categories. The first category and the first school may be sums.
