@@ -50,11 +50,7 @@ fn lines(done: Protected) -> List<Line> {
   claim every cell: Cell { result.count_of(:star(cell)) == Int(done.public.hides(cell)) }
 
   // There's a warning exactly when a total is hidden.
-  claim result.has(:total_warning) == any cell: Cell {
-    done.public.hides(cell)
-      and (cell.row == done.public.names.schools.size
-        or cell.column == done.public.names.categories.size)
-  }
+  claim result.has(:total_warning) == done.public.hides_total()
 
   source = done.source
   small = source.small_cells()

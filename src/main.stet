@@ -323,8 +323,10 @@ fn run(options: Options) -> Bool {
 fn main() -> u8 {
   // A run that saves its tables exits with 0, and speaks exactly if one of them has a warning.
   claim not save_tables returned _ or result == 0
-  claim not save_tables returned _ or any overlap.warnings(_) returned found {
-    (io.report called) == any warnings in found { warnings.size > 0 }
+  claim not save_tables returned _ or any overlap.warnings(tables) returned found {
+    (io.report called)
+      == ((any warnings in found { warnings.size > 0 })
+        or any done in tables { done.public.hides_total() })
   }
 
   options = cli.read<Options>("school-results", reject_repeats: true) catch e {

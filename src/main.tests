@@ -169,6 +169,11 @@ const warned = CommandResult {
   stderr: "school-results: read the warnings in the explanation before you publish\n",
 }
 
+// How a run has to end if it saved this explanation.
+fn result_for(why: Str) -> CommandResult {
+  if why.contains("\n  Warning: ") { warned } else { CommandResult {} }
+}
+
 const district_and_region = """
   table,school,category,count
   North,Alder,Below,3
@@ -471,7 +476,7 @@ test "a run warns of just what a proofreader would, and says so once" (seed: u64
       expect lines[(first else lines.size)..] == owed[at]
     }
 
-    expect result == if owed.all(lines => lines.is_empty()) { CommandResult {} } else { warned }
+    expect result == result_for(why)
   })
 }
 
@@ -1151,7 +1156,7 @@ test "a release is safe and explained, and a table in no sum is as before" (seed
     owed = proofreader.warnings(tables, after).flat_map(lines => lines)
     written = why.lines().filter(line => line.contains("Warning") and not line.contains("a total"))
     expect written.map(line => copy line) == owed
-    expect result == if owed.is_empty() { CommandResult {} } else { warned }
+    expect result == result_for(why)
   })
 }
 

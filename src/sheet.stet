@@ -23,6 +23,12 @@ pub spec fn Sheet.hides(self, cell: Cell) -> Bool {
     and @cells[cell.row][cell.column] is none
 }
 
+pub spec fn Sheet.hides_total(self) -> Bool {
+  any cell: Cell {
+    @hides(cell) and (cell.row == @names.schools.size or cell.column == @names.categories.size)
+  }
+}
+
 // Hides the small counts and the `extra` cells. Returns none if that leaves a star alone in its row
 // or its column.
 pub fn Sheet.of(source: Table, extra: Set<Cell>) -> Sheet? {
