@@ -43,6 +43,12 @@ Only its owner can read private.txt. After a warning and the checksum of tables.
         Birch / Meets = 55
         Birch / Below = 12
 
+The explanation warns of a hidden total, which another table may show, and of students who seem to
+appear twice. A run with any warning saves its files, exits with 0, and prints this once on standard
+error, so keep that stream out of what you publish. Any other successful run is silent.
+
+    school-results: read the warnings in the explanation before you publish
+
 The exit code is 1 if the comparison fails, 2 for bad input or options, and 3 if a file can't be
 saved. It's 101 if the chosen cells fail a check, which would be a bug. The explanation is saved
 first, so after a failure it may be newer than the tables, which its checksum shows. A table of
@@ -147,6 +153,8 @@ districts. They can take ten seconds if half of the counts are 1.
   All is among the tables.
 - A row that's another table's totals, such as a district's row in a table of districts.
 - The same students under other names or in other categories, such as Pass for Meets + Exceeds.
+- Two subjects for the same students. If Reading shows a school as `* 40 *`, and Maths shows its
+  total of 43, that gives the 3. Your only warning is that Reading hides a total.
 - A school or category that's the sum of others in its own table.
 - Tables in another file or an earlier edition.
 
@@ -165,13 +173,7 @@ star to be unsafe if it finds none. The limit isn't a time, so the same files ge
 ## When students appear twice
 Apart from sums, the input can't say which students are the same, so two rules guess. They go by the
 final stars, with or without `--sums`. They move no star, and only add lines to a table's
-explanation. A run with any such line saves both files, exits with 0, and prints this on standard
-error, so keep that stream out of what you publish:
-
-    school-results: read the warnings in the explanation before you publish
-
-Any other successful run is silent, even if its explanation warns that a total is hidden. Either
-rule can be set off by counts that agree by chance.
+explanation. Either rule can be set off by counts that agree by chance.
 
 **A school in two tables.** Two rows are the same school if they have the same name, the same
 categories in any order, and the same count in each. If one table has `* * 41` and the other
@@ -244,8 +246,8 @@ messages.
   The tables come last, so they never appear without the other files that you asked for.
 - Before the explanation or the percents are saved, the system has said that their file isn't one of
   the other outputs. Another program that changes a link during the run isn't covered.
-- A run that saves its tables exits with 0. It prints its one line if either rule about students who
-  appear twice gave a warning, and otherwise nothing.
+- A run that saves its tables exits with 0. It prints its one line if a total is hidden or either
+  rule about students who appear twice gave a warning, and otherwise nothing.
 - The Stet code prints nothing but the help, one error message, or that line.
 - These errors give away no count: a bad name or count, an incomplete or oversized table, a sum that
   doesn't add up, and a failed comparison.

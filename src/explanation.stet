@@ -142,6 +142,15 @@ fn table_text(
     + warnings.map(warning => warning_text(warning)).join("")
 }
 
+// Whether the explanation of these tables has a warning of any kind.
+pub fn has_warning(tables: [Protected], warnings: [List<Warning>]) -> Bool {
+  claim result
+    == ((any found in warnings { found.size > 0 })
+      or any done in tables { done.public.hides_total() })
+
+  warnings.any(found => not found.is_empty()) or tables.any(done => lines(done).has(:total_warning))
+}
+
 // The checksum shows whether an explanation belongs to a given file of tables.
 pub fn text(
   tables: [Protected],

@@ -284,7 +284,7 @@ fn save(options: Options, tables: [Protected], published: Str, explained: Str) {
   save_tables(out, published)
 }
 
-// Returns whether any students seem to appear twice.
+// Returns whether the explanation has a warning.
 fn run(options: Options) -> Bool {
   claim if succeeds { save_tables returned _ }
 
@@ -317,7 +317,7 @@ fn run(options: Options) -> Bool {
     fail Failure { stage: :saving, message: "{e}" }
   }
 
-  warnings.any(found => not found.is_empty())
+  explanation.has_warning(tables, warnings)
 }
 
 fn main() -> u8 {
@@ -333,10 +333,10 @@ fn main() -> u8 {
     return cli.report(e)
   }
 
-  has_overlap = run(options) catch e {
+  has_warning = run(options) catch e {
     return io.report(e.stage.exit_code, "school-results: {system.unquoted_line(e.message)}")
   }
 
-  if not has_overlap { return 0 }
+  if not has_warning { return 0 }
   io.report(0, notice)
 }

@@ -1017,7 +1017,7 @@ test "a district of one school can't be found from its region's totals" with sce
     Region,district,North
     """
   with_release(counted, summed, () => {
-    expect run_command(with_sums) == CommandResult {}
+    expect run_command(with_sums) == warned
     expect read_file("tables.txt") == """
       Island
       School      Below      Meets      Total
