@@ -1394,3 +1394,45 @@ test "a second file of counts is refused" with scenarios {
     expect read_file("tables.txt") is none and read_file("why.txt") is none
   })
 }
+
+fn refused_as_formula(name: Str) -> CommandResult {
+  refused(2, "counts.csv: a spreadsheet could take \"{name}\" in the percents for a formula")
+}
+
+test "a school named =1+1 is refused with --percents, and accepted without" with scenarios {
+  with_tool(() => {
+    write_file("counts.csv", counts_csv.replace("Birch", "=1+1"))
+    expect run_command(with_percents) == refused_as_formula("=1+1")
+    expect ["tables.txt", "why.txt", "percents.csv"].all(name => read_file(name) is none)
+    expect run_command(command) == CommandResult {}
+    expect read_file("tables.txt") == published.replace("Birch", "=1+1 ")
+  })
+}
+
+test "a name may have a formula's signs after its start" with scenarios {
+  input = """
+    table,school,category,count
+    Grades 3-5,Alder@Home,Below,30
+    Grades 3-5,Alder@Home,Meets+,67
+    Grades 3-5,Birch,Below,3
+    Grades 3-5,Birch,Meets+,0
+    Grades 3-5,Cedar,Below,400
+    Grades 3-5,Cedar,Meets+,500
+    """
+  with_tool(() => {
+    write_file("counts.csv", input)
+    expect run_command(with_percents) == warned
+    expect read_file("percents.csv") == """
+      table,school,category,percent
+      Grades 3-5,Alder@Home,Below,*
+      Grades 3-5,Alder@Home,Meets+,*
+      Grades 3-5,Birch,Below,*
+      Grades 3-5,Birch,Meets+,0.0
+      Grades 3-5,Cedar,Below,44.4
+      Grades 3-5,Cedar,Meets+,55.6
+      Grades 3-5,Total,Below,43.3
+      Grades 3-5,Total,Meets+,56.7
+
+      """
+  })
+}
