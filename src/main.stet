@@ -101,6 +101,11 @@ claim before save_percents(path, saved) {
   }
 }
 
+// No name in them could be run by a spreadsheet.
+claim before percents.document(sheets) {
+  every public in sheets { not percents.has_formula(public.names) }
+}
+
 // If they were asked for, no tables are saved without them.
 claim before save_tables(_, _) {
   any cli.read<Options>(_, _, _, _, _) returned options {

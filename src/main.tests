@@ -1436,3 +1436,18 @@ test "a name may have a formula's signs after its start" with scenarios {
       """
   })
 }
+
+test "a name of any kind is refused just if it begins as a formula does" with scenarios {
+  name = each("=", "+", "-", "@", "*", "'", "é") + each("", "A1, B2")
+  replaced = each("Maths", "Birch", "Entered")
+  with_tool(() => {
+    write_file("counts.csv", counts_csv.replace(replaced, "\"{name}\""))
+    result = run_command(with_percents)
+    if "=+-@".bytes.has(name[0]) {
+      expect result == refused_as_formula(name)
+      expect ["tables.txt", "why.txt", "percents.csv"].all(file => read_file(file) is none)
+    } else {
+      expect result == CommandResult {}
+    }
+  })
+}

@@ -1,6 +1,6 @@
 // The public CSV file of each count's share of its row. It's made from Sheets alone, so it can't
 // tell a reader anything that the tables don't.
-import ./counts { Count }
+import ./counts { Count, Names }
 import ./guessing { Guess }
 import ./protection { Protected }
 import ./sheet { Sheet }
@@ -61,6 +61,15 @@ pub proof fn percents_rule_out_no_guess(done: Protected, guess: Guess, row: Size
       guess.figures[row][column],
       guess.figures[row][done.source.names.categories.size],
     )
+}
+
+// A spreadsheet may run a cell that begins like this, even if it's quoted.
+fn is_formula(name: Str) -> Bool { name.get(0) is some('=' | '+' | '-' | '@') }
+
+pub spec fn has_formula(names: Names) -> Bool {
+  is_formula(names.title)
+    or (any school in names.schools { is_formula(school) })
+    or any category in names.categories { is_formula(category) }
 }
 
 // csv.Writer would also quote a name that starts with a byte-order mark.
