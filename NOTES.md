@@ -27,6 +27,7 @@ hidden total would make the choice itself a clue to it.
 13. The tables and the explanation have the same bytes with or without `--percents`.
 14. No run drops a file that the command line names.
 15. A run that succeeds speaks exactly if its explanation has a warning.
+16. No name in the percents begins with `=`, `+`, `-` or `@`.
 
 ## Other rules
 - A small group is 1 to 4 students, in a total too, and 0 is shown.

@@ -80,8 +80,9 @@ neither the tables nor the explanation. For the counts above:
   add up to 100. In a row with no students, the percent is empty.
 - A starred count has `*` for its percent. **So does any count above 0 whose row's total is
   starred,** since a count of 30 that's 30.9% gives away a total of 97. Don't fill those in by hand.
-- A name is quoted only if it has a comma or a double quote, and is otherwise unchanged. So a
-  spreadsheet may take one that starts with `=` for a formula.
+- A name is quoted only if it has a comma or a double quote, and is otherwise unchanged.
+- A table, school or category whose name begins with `=`, `+`, `-` or `@` is refused, since a
+  spreadsheet may run it as a formula. Without `--percents`, such a name is accepted.
 
 The file can't be COUNTS, SUMS or another output, by any name. It's saved after the explanation and
 before the tables, so after an exit with 3 it may be newer than the tables. Run again before you
@@ -229,6 +230,7 @@ messages.
   at what's behind a star.
 - Every percent that's shown is right for the counts, and stars go just where "Percents" says. The
   percents help nobody to work out a star.
+- No table, school or category in the percents has a name that begins with `=`, `+`, `-` or `@`.
 - A sum is accepted only if it adds up in every cell. If it's refused for not adding up, it really
   is off at the place that's named.
 - A table that's in no sum gets the same cells as it does without `--sums`.

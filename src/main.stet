@@ -209,6 +209,19 @@ fn read_sums(options: Options, sources: [Table]) -> List<Sum> {
   }
 }
 
+fn refuse_formulas(options: Options, sources: [Table]) {
+  claim fails
+    == (options.percents is not none
+      and any counted in sources { percents.has_formula(counted.names) })
+
+  if options.percents is none { return }
+  for counted in sources {
+    name = percents.find_formula(counted.names) else continue
+    problem = "a spreadsheet could take \"{name}\" in the percents for a formula"
+    fail Failure { stage: :reading, message: "{options.counts.text()}: {problem}" }
+  }
+}
+
 // The other files have been looked up by now, so a path that fails here is one that can't be saved.
 // Of two outputs, the one that's saved later is looked up first. Otherwise another run could
 // replace both in between, and the second could get the first's old inode and be taken for it.
@@ -305,6 +318,7 @@ fn run(options: Options) -> Bool {
     fail Failure { stage: :reading, message: "{options.counts.text()}: {e.message}" }
   }
 
+  refuse_formulas(options, sources)
   given = read_sums(options, sources)
   refuse_shared_percents(options) catch io.Error(e) {
     fail Failure { stage: :saving, message: "{e}" }

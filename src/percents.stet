@@ -72,6 +72,15 @@ pub spec fn has_formula(names: Names) -> Bool {
     or any category in names.categories { is_formula(category) }
 }
 
+// Returns a name that mustn't be in the percents, if there is one.
+pub fn find_formula(names: Names) -> Text? {
+  claim (result is not none) == has_formula(names)
+
+  if is_formula(names.title) { return names.title }
+  names.schools.first_where(name => is_formula(name))
+    else names.categories.first_where(name => is_formula(name))
+}
+
 // csv.Writer would also quote a name that starts with a byte-order mark.
 fn name_text(name: Str) -> Text {
   if name.has(',') or name.has('"') { "\"{name.replace("\"", "\"\"")}\"" } else { name }
