@@ -598,6 +598,31 @@ test "a long note doesn't stop the run" with scenarios {
   })
 }
 
+test "a count after 5,000 zeros is read" with scenarios {
+  input = """
+    table,school,category,count
+    Growth,Alder,-1 level,{"0".repeat(5000)}12
+    Growth,Alder,+1 level,40
+    Growth,Birch,-1 level,7
+    Growth,Birch,+1 level,55
+    """
+  with_tool(() => {
+    write_file("counts.csv", input)
+    expect run_command(command) == CommandResult {}
+    expect read_file("tables.txt") == """
+      Growth
+      School   -1 level   +1 level      Total
+      ------  ---------  ---------  ---------
+      Alder          12         40         52
+      Birch           7         55         62
+      ------  ---------  ---------  ---------
+      Total          19         95        114
+      * Not shown, to protect small groups.
+
+      """
+  })
+}
+
 // What one CSV reader might treat differently from another.
 const note_pieces: List<Text> = [
   "x",
