@@ -623,6 +623,22 @@ test "a count after 5,000 zeros is read" with scenarios {
   })
 }
 
+test "zeros before the counts change nothing, however many" (seed: u64) with scenarios {
+  set_time_limit(120s)
+  var rng = random.new(seed)
+  lines = counts_csv.lines()
+  padded = lines[1..].map(line => {
+    (names, count) = line.cut_last(',')
+    "{names},{"0".repeat(rng.below(1 << rng.below(19)))}{count else panic("a line has commas")}"
+  })
+
+  with_tool(() => {
+    write_file("counts.csv", "{lines[0]}\n{padded.join("\n")}")
+    expect run_command(command) == CommandResult {}
+    expect read_file("tables.txt") == published and read_file("why.txt") == explained
+  })
+}
+
 // What one CSV reader might treat differently from another.
 const note_pieces: List<Text> = [
   "x",
