@@ -53,7 +53,8 @@ hidden total would make the choice itself a clue to it.
   compared exactly, and each code point fills one position.
 - No school or category may be named Total, in any case, or with any blank characters around it. No
   other name is refused for looking like a sum.
-- Other columns in the CSV file are ignored, however long their cells are.
+- Other columns in the CSV file are ignored, however long their cells are. So are a count's leading
+  zeros.
 - An error message may quote names, but never what an old program said as it failed.
 - A new file for the explanation or the percents is first made empty, to see whether it's another
   output by another name. So a run that's refused for that, or that fails while saving, may leave an

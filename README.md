@@ -56,8 +56,8 @@ first, so after a failure it may be newer than the tables, which its checksum sh
 them for 20 schools can take half a minute.
 
 The old programs are in legacy/. `python3 legacy/old_writer.py tmp/counts.csv` prints the old
-output. Run by itself, it refuses a cell of over 131,072 characters. This command lifts that limit
-for it.
+output. Run by itself, it refuses a cell of over 131,072 characters, and a count of over 4,300
+digits, even if they're leading zeros. This command lifts those limits for it.
 
 ## Percents
 `--percents` saves a CSV file to publish beside the tables, with or without `--sums`. It changes
@@ -275,8 +275,9 @@ properties.
   brute-force guesser.
 - The tables and the explanation have the same bytes with or without `--percents`.
 - Looking for warnings stays quick when a school is in 20,000 tables.
-- Good CSV files are accepted, no sum in the file is lost, and other columns change nothing, however
-  long they are. The comparison wouldn't notice a 2 that was read as a 3, as both are stars.
+- Good CSV files are accepted, no sum in the file is lost, and other columns and leading zeros
+  change nothing, however long they are. The comparison wouldn't notice a 2 that was read as a 3, as
+  both are stars.
 - No other error message quotes a count. Damaged files, which reach the CSV reader's errors too,
   have to get the same refusal with other counts in them.
 - An option that's given twice is refused, even with the same file.

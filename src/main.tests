@@ -1,6 +1,7 @@
 // These tests run the real main on a simulated machine.
 import csv
 import file_details
+import glue
 import random
 import server/scenarios { CommandResult, read_file, run_command, write_file }
 import ./counts { Count, Names, Table }
@@ -106,6 +107,7 @@ test "nothing is saved if the old writer disagrees" with scenarios {
 }
 
 test "a failure of the CSV reader or the old writer quotes no count" with scenarios {
+  Legacy.write.answer_next(glue.LibraryError { message: "ValueError: can't write 3" })
   with_tool(() => {
     write_file("counts.csv", "{counts_csv}\nMaths,Birch,Entered,3\"")
     expect run_command(command) == refused(
@@ -114,8 +116,7 @@ test "a failure of the CSV reader or the old writer quotes no count" with scenar
         + " (put the whole cell in quotes, and double any quote inside it)",
     )
 
-    // Python refuses a number of this many digits, and its message says how many there are.
-    write_file("counts.csv", "{counts_csv}\nMaths,Birch,Entered,{"0".repeat(5000)}3")
+    write_file("counts.csv", counts_csv)
     expect run_command(command) == refused(1, "the old writer failed")
   })
 }
