@@ -1,12 +1,7 @@
 # Notes
 
 ## Open questions
-**May a shown count have `*` for its percent when its row's total is starred?** The ticket for
-`--percents` stars only the percents of starred counts, but that breaks rule 3. A count of 30 that's
-30.9% has a total of 97, and the Total column then gives away the small school that this star was
-protecting. So those percents are starred too, except for a count of 0, which is `0.0` of any total.
-That includes large rows, where the percent might only narrow the total to a range. Choosing by the
-hidden total would make the choice itself a clue to it.
+None.
 
 ## Rules that must always hold
 1. No count of 1 to 4 students is ever published.

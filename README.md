@@ -79,7 +79,8 @@ neither the tables nor the explanation. For the counts above:
 - Each is a count's share of its row's total, with one decimal. Halves round up, so a row needn't
   add up to 100. In a row with no students, the percent is empty.
 - A starred count has `*` for its percent. **So does any count above 0 whose row's total is
-  starred,** since a count of 30 that's 30.9% gives away a total of 97. Don't fill those in by hand.
+  starred,** in large rows too, since a count of 30 that's 30.9% gives away a total of 97. Don't
+  fill those in by hand.
 - A name is quoted only if it has a comma or a double quote, and is otherwise unchanged.
 - A table, school or category whose name begins with `=`, `+`, `-` or `@` is refused, since a
   spreadsheet may run it as a formula. Without `--percents`, such a name is accepted.
@@ -214,6 +215,12 @@ reader may still narrow a star to a range. They may even find its exact value:
 - From knowing how cells are chosen. Running this program on every table that fits gave away a small
   count in about 3% of 500 random tables of three schools and three categories.
 - From knowing how large a total may be, if a hidden one is at the limit of 999,999,999.
+
+There are two other limits:
+- A row may show that all its students have one result. 30 Below and 0 Meets is published as it is,
+  with a percent of `100.0`.
+- Two runs at once on the same outputs may leave a mix of their files, and both exit with 0. The
+  explanation's checksum doesn't cover the percents, so run again, alone, before you publish.
 
 Here a star *can be worked out* if it has the same value in all sets of tables that add up, keep
 the sums, have the numbers that are shown, and have at least 1 behind each star. src/guessing.stet
