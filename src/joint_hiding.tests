@@ -2,7 +2,7 @@ import random
 import ./counts { Count }
 import ./helpers { table_of }
 import ./joint_snooper { Spot, can_move, known_stars }
-import ./releases { Release, Shape }
+import ./releases { Crossing, Release, Shape }
 
 fn spot(place: Place) -> Spot { (place.at, place.cell.row, place.cell.column) }
 
@@ -151,4 +151,31 @@ test "a table that's split in many ways keeps its row of totals" {
   }
 
   expect further_spots(release).all(((_, row, _)) => row < all.size)
+}
+
+test "where sums cross, the overall Total rows are shown if the small counts can move without them" {
+  set_time_limit(120s)
+  var rng = random.new(1), kept = 0
+  for _ in 0..60 {
+    is_by_district = rng.below(2) == 0
+    areas = if is_by_district { Shape.nested } else { :by_sex }
+    groups = [Shape.by_sex, :three_parts, :two_ways][rng.below(3)]
+    size = (rng.between(2, 4), rng.between(1, 3))
+    Crossing { release, overall } =
+      releases.draw_crossing(edit rng, (areas, groups), size, mixes[3], is_by_district)
+
+    var totals = Set<Spot>()
+    for at in overall {
+      figures = release.tables[at].figures
+      for column in 0..figures[0].size { totals.add((at, figures.size - 1, column)) }
+    }
+
+    small = small_spots(release)
+    if small.all(star => can_move(release, star, moved => not moved.any(one => totals.has(one)))) {
+      expect further_spots(release).filter(star => totals.has(star)) == []
+      kept += Int(not small.is_empty())
+    }
+  }
+
+  expect kept >= 10
 }

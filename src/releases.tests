@@ -31,6 +31,13 @@ table sums_of(shape: Shape) -> Str {
   :triangle    => "034 145 235"
 }
 
+// The positions of the tables in each of the shape's sums, with the whole first.
+fn positions_in(shape: Shape) -> List<List<Size>> {
+  sums_of(shape).words().map(digits => digits.bytes.map(digit => Size(Int(digit - '0'))))
+}
+
+fn sum_of(positions: [Size]) -> Sum { Sum { whole: positions[0], parts: copy positions[1..] } }
+
 // Leaves out some of the schools that have nobody, and puts the names in any order.
 fn table_from(edit rng: random.Rng, title: Text, rows: List<List<Count>>) -> Table {
   var kept = List.filled_by(rows.size, r => r), columns = List.filled_by(rows[0].size, c => c)
@@ -77,10 +84,53 @@ pub fn draw(
     tables.push(table_from(edit rng, "T{tables.size}", rows))
   }
 
-  sums = sums_of(shape).words().map(digits => {
-    positions = digits.bytes.map(digit => Size(Int(digit - '0')))
-    Sum { whole: positions[0], parts: copy positions[1..] }
-  })
+  Release { tables, sums: positions_in(shape).map(positions => sum_of(positions)) }
+}
 
-  Release { tables, sums }
+// Has a table for each pair of an area and a group, and every sum of either shape among them.
+pub data Crossing {
+  release: Release,
+  // The tables that aren't for just some of the districts.
+  overall: Set<Size>,
+}
+
+// Unless `is_by_district`, the areas are just another way to split each school.
+pub fn draw_crossing(
+  edit rng: random.Rng,
+  shapes: (Shape, Shape),
+  size: (Int, Int),
+  counts: [Count],
+  is_by_district: Bool,
+) -> Crossing {
+  (areas, groups) = (groups_of(shapes.0).words().list(), groups_of(shapes.1).words().list())
+  (height, width) = size
+  districts = Set.of(areas.join("").bytes).keys()
+  homes = List.filled_by(height, _ => districts[rng.below(districts.size)])
+
+  var smallest = Map<(u8, u8, Int, Int), Count>(), tables = List<Table>(), overall = Set<Size>()
+  for area in areas {
+    for group in groups {
+      rows = List.filled_by(height, r => List.filled_by(width, c => {
+        within = area.bytes.filter(district => not is_by_district or homes[r] == district)
+        Count(within.sum(district => group.bytes.sum(letter => {
+          smallest.get_or_insert((district, letter, r, c), counts[rng.below(counts.size)])
+        })))
+      }))
+
+      if not is_by_district or area.size == districts.size { overall.add(tables.size) }
+      tables.push(table_from(edit rng, "T{tables.size}", rows))
+    }
+  }
+
+  var joined = List<List<Size>>()
+  for area in 0..areas.size {
+    for sum in positions_in(shapes.1) { joined.push(sum.map(at => Size(area * groups.size + at))) }
+  }
+
+  for group in 0..groups.size {
+    for sum in positions_in(shapes.0) { joined.push(sum.map(at => Size(at * groups.size + group))) }
+  }
+
+  sums = joined.map(positions => sum_of(positions))
+  Crossing { release: Release { tables, sums }, overall }
 }
