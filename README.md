@@ -160,6 +160,24 @@ districts. They can take ten seconds if half of the counts are 1.
 - A school or category that's the sum of others in its own table.
 - Tables in another file or an earlier edition.
 
+**Total rows.** Sums *cross* if some table is a part of two of them. That's so if you publish each
+mix of sex, race and grade, or the same groups for a state and its districts. A small count is then
+protected by students who could be at another school, which keeps the Total rows at the price of
+more stars elsewhere. The state's Total rows come first, and then those of regions and districts.
+The 168 tables for 2 sexes, 7 races and 6 grades take under 10 seconds for 300 schools. So do All
+and 15 groups for 600 schools in 100 districts.
+
+A cell of a Total row has to be hidden if it's small, or if it would give away a star, as a total of
+6 does when six schools each have a 1. Other totals are then hidden to protect it. A Total row may
+still be hidden needlessly:
+- If a small count can only be protected by moves among three schools or more, or through more than
+  200 tables, or by steering round many zeros and ones. The search for those is limited.
+- If some of the Total rows' cells have to be hidden. The further ones may not be the fewest.
+- If it's a district's or a region's. It gives way to the state's, and only a few schools outside
+  the district are tried for its sake.
+- If the sums don't cross. A cell of a Total row then counts for no more than a school's total, so
+  a district of one school may cost its region's Total row.
+
 **When more is hidden than has to be.** No quick method can always tell whether a star is safe among
 sums. So the search looks for other numbers that would fit, with a limit on its work, and takes the
 star to be unsafe if it finds none. The limit isn't a time, so the same files get the same stars.
@@ -280,6 +298,8 @@ properties.
 - Tables that sums join keep the old writer's bytes unless a small count could have been worked out,
   and in simple releases hide as little as NOTES.md says. Small releases are compared with a
   brute-force guesser.
+- Where sums cross, the Total rows stay as "Total rows" says. Small releases are compared with a
+  brute-force guesser, and one large release of each kind is timed.
 - The tables and the explanation have the same bytes with or without `--percents`.
 - Looking for warnings stays quick when a school is in 20,000 tables.
 - Good CSV files are accepted, no sum in the file is lost, and other columns and leading zeros

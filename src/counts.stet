@@ -108,6 +108,23 @@ pub fn Table.is_total(self, cell: Cell) -> Bool {
   cell.row == @names.schools.size or cell.column == @names.categories.size
 }
 
+pub fn Table.has_students(self, row: Size) -> Bool { @figures[row][@names.categories.size] > 0 }
+
+// The counts with students that are this cell, or are parts of this total, in reading order.
+pub fn Table.counts_within(self, cell: Cell) -> List<Cell> {
+  (height, width) = (@names.schools.size, @names.categories.size)
+  (top, bottom) = if cell.row < height { (cell.row, cell.row + 1) } else { (0, height) }
+  var found = List<Cell>()
+  for row in top..bottom {
+    for column in 0..width {
+      is_within = cell.column == column or cell.column == width
+      if is_within and @figures[row][column] > 0 { found.push(Cell { row, column }) }
+    }
+  }
+
+  found
+}
+
 pub fn Table.has(self, cell: Cell) -> Bool {
   cell.row <= @names.schools.size and cell.column <= @names.categories.size
 }

@@ -1,11 +1,14 @@
 // Chooses the further cells to hide in tables that sums join. Each small count in turn gets a move
-// from moves.stet, and the figures that the move shifts are hidden.
+// from moves.stet, and the figures that the move shifts are hidden. Where sums cross, Total rows
+// cost more than other totals, and trades.stet makes the first offer.
 import graph
 import ./counts { Cell, Table }
 import ./equations { System }
 import ./hiding { Cover }
 import ./moves { Finder, Shift }
+import ./prices { Price, Reach }
 import ./sums { Change, Place, Sum }
+import ./trades { Trader }
 
 // `covers` has a list for each table. `moves` lets the plan be checked: every star is in one.
 pub data Plan { covers: List<List<Cover>>, moves: List<List<Change>> }
@@ -23,29 +26,18 @@ fn groups(sums: [Sum]) -> List<List<Sum>> {
   found.values()
 }
 
-// A count with students that's this cell, or is a part of this total.
-fn count_within(source: Table, cell: Cell) -> Cell {
-  (height, width) = (source.names.schools.size, source.names.categories.size)
-  row = if cell.row < height {
-    cell.row
-  } else {
-    source.figures.find_where(figures => figures[cell.column] > 0) else panic("a star isn't 0")
-  }
-
-  column = if cell.column < width {
-    cell.column
-  } else {
-    source.figures[row].find_where(count => count > 0) else panic("a star isn't 0")
-  }
-
-  Cell { row, column }
+// Whether some table is a part of two sums, as a district's girls are of the district and of the
+// state's girls.
+fn do_cross(sums: [Sum]) -> Bool {
+  parts = sums.flat_map(sum => sum.parts)
+  Set.of(parts).size < parts.size
 }
 
 // The last resort, which always works: twice as many students of one school and category in every
 // table, along with their totals. Sums go cell by cell, so they all still hold.
 fn doubling(system: System, tables: [Table], star: Place) -> List<Shift> {
   home = tables[star.at].names
-  within = count_within(tables[star.at], star.cell)
+  within = tables[star.at].counts_within(star.cell).first() else panic("a star isn't 0")
   var doubled = Map<Size, Cell?>(), shifts = List<Shift>()
   for figure, cells in system.figures {
     Place { at, cell } = cells.places[0]
@@ -79,15 +71,23 @@ const usual_width = 256
 
 fn Plan.add_group(edit self, tables: [Table], sums: [Sum]) {
   system = System.of(tables, sums)
-  var finder = Finder(system, tables), is_safe = List.filled(system.figures.size, false)
+  trader: Trader? = if do_cross(sums) { Trader(system, tables, sums) } else { none }
+  kept = if trader is none { Map<Size, Reach>() } else { prices.reaches(tables, sums) }
+  var finder = Finder(system, tables, kept), is_safe = List.filled(system.figures.size, false)
   var has_hidden_more = false
   for star, figure in system.figures {
     if is_safe[star] or not counts.is_small(figure.count) { continue }
 
     // It's worth a long search to keep the old writer's bytes.
-    shifts = finder.free_move(star, if has_hidden_more { usual_width } else { proving_width })
-      else finder.cheap_move(star, usual_width)
-      else doubling(system, tables, figure.places[0])
+    width = if has_hidden_more { usual_width } else { proving_width }
+    shifts = match trader?.trade(star, finder.prices) {
+      some(trade) if trade.price == Price {} => trade.shifts
+      some(trade) if has_hidden_more => finder.improved(star, trade, usual_width)
+      some(trade) => finder.free_move(star, width) else finder.improved(star, trade, usual_width)
+      none => finder.free_move(star, width)
+        else finder.cheap_move(star, usual_width)
+        else doubling(system, tables, figure.places[0])
+    }
 
     var changes = List<Change>(), hidden = List<Place>()
     for shift in shifts {

@@ -179,3 +179,20 @@ test "where sums cross, the overall Total rows are shown if the small counts can
 
   expect kept >= 10
 }
+
+test "where sums cross, no star can be worked out, and more are added only if one could have been" {
+  set_time_limit(120s)
+  var rng = random.new(1), kept = 0
+  for _ in 0..100 {
+    shapes = ([Shape.by_sex, :nested][rng.below(2)], [Shape.by_sex, :two_ways][rng.below(2)])
+    size = (rng.between(1, 3), rng.between(1, 2))
+    mix = mixes[rng.below(mixes.size)]
+    release = releases.draw_crossing(edit rng, shapes, size, mix, shapes.0 == :nested).release
+    (small, further) = (small_spots(release), further_spots(release))
+    expect known_stars(release, small + further, 4) == []
+    expect further.is_empty() == known_stars(release, small, 4).is_empty()
+    kept += Int(further.is_empty() and not small.is_empty())
+  }
+
+  expect kept >= 5
+}

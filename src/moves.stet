@@ -7,28 +7,11 @@
 // nearer, until none is off. Each step keeps only the most promising drafts, and the search starts
 // again with more of them while it may do more work.
 import ./counts { Count, Table }
-import ./equations { Equation, Figure, System }
-
-// What would be newly hidden. The fields are compared in order, so totals are the last resort.
-data Price { totals: Int = 0, cells: Int = 0, students: Int = 0 }
-
-Price is Ordered
-
-fn Price.of(figure: Figure, tables: [Table]) -> Price {
-  totals = figure.places.count(place => tables[place.at].is_total(place.cell))
-  Price { totals, cells: figure.places.size, students: figure.places.size * figure.count }
-}
-
-fn Price.plus(self, other: Price) -> Price {
-  Price {
-    totals: @totals + other.totals,
-    cells: @cells + other.cells,
-    students: @students + other.students,
-  }
-}
+import ./equations { Equation, System }
+import ./prices { Price, Reach }
 
 // Drafts are ranked by this and not by their prices, or one that needs a total would never be kept.
-fn Price.bulk(self) -> Int { 20 * @cells + 40 * @totals }
+fn bulk_of(price: Price) -> Int { 20 * price.cells + 40 * price.totals }
 
 // An open gap counts for as much as a total, or a draft would sooner wander through the stars for
 // nothing than pay to close it. But a figure that's in many sums opens a gap in each, so those
@@ -41,11 +24,13 @@ fn gap_bulks(system: System) -> List<Int> {
 
   system.equations.map(equation => {
     most = equation.terms.map(term => sum_counts[term.figure]).max() else panic("it has terms")
-    Price { totals: 1, cells: 1 }.bulk() / if equation.is_of_sum { most } else { 1 }
+    bulk_of(Price { totals: 1, cells: 1 }) / if equation.is_of_sum { most } else { 1 }
   })
 }
 
 pub data Shift { figure: Size, amount: Int }
+
+pub data Move { shifts: List<Shift>, price: Price }
 
 // How far an equation is off.
 data Gap { equation: Size, amount: Int }
@@ -76,7 +61,7 @@ const assured_width = 16
 pub type Finder {
   counts: List<Count>,
   // A figure that's hidden costs nothing.
-  prices: List<Price>,
+  pub readonly prices: List<Price>,
   // The gaps that each figure opens by going up by one.
   effects: List<List<Gap>>,
   // The steps that narrow a gap, by its side and cheapest first. Of those that cost nothing, the
@@ -87,9 +72,9 @@ pub type Finder {
   reserve: Int = first_reserve,
 }
 
-pub fn Finder.new(system: System, tables: [Table]) -> Finder {
+pub fn Finder.new(system: System, tables: [Table], kept: Map<Size, Reach> = Map()) -> Finder {
   prices = system.figures.map(figure => {
-    if counts.is_small(figure.count) { Price {} } else { Price.of(figure, tables) }
+    if counts.is_small(figure.count) { Price {} } else { Price.of(figure, tables, kept) }
   })
 
   var effects = List.filled(prices.size, List<Gap>())
@@ -159,14 +144,14 @@ type Rank = (Int, Int)
 
 // Returns none if the draft can't be finished for less than `limit`.
 fn Finder.rank(self, draft: Draft, limit: Price) -> Rank? {
-  var bulk = draft.price.bulk(), students = draft.price.students
+  var bulk = bulk_of(draft.price), students = draft.price.students
   for gap in draft.gaps {
     next = try @steps[gap.side()].first_where(step => @allows(draft, step))
     least = if draft.shift_of(next.figure) == 0 { @prices[next.figure] } else { Price {} }
     if draft.price.plus(least) >= limit { return none }
 
     // One figure may close several gaps, so each is given only half of its price.
-    bulk += least.bulk() / 2 + @gap_bulks[gap.equation] * gap.amount.abs()
+    bulk += bulk_of(least) / 2 + @gap_bulks[gap.equation] * gap.amount.abs()
     students += least.students / 2
   }
 
@@ -281,11 +266,18 @@ pub fn Finder.free_move(edit self, star: Size, max_width: Int) -> List<Shift>? {
 
 // Looks for the move of this star that needs the least to be hidden.
 pub fn Finder.cheap_move(edit self, star: Size, max_width: Int) -> List<Shift>? {
-  limit = Price { totals: Int.max_value() }
+  limit = Price { overall: Int.max_value() }
   if @search(star, limit, max_width) is some(shifts) { return shifts }
 
   // A move through dozens of tables is too long for the usual passes.
   var search = Search { finder: self, limit }
   _ = search.pass(star, first_width, last_try_work)
   search.best
+}
+
+// Looks for a move of this star that costs no more than the known one, and else returns that. Half
+// of the reserve is saved for the stars that would cost an overall Total row.
+pub fn Finder.improved(edit self, star: Size, known: Move, max_width: Int) -> List<Shift> {
+  if known.price.overall == 0 and @reserve < first_reserve / 2 { return known.shifts }
+  @search(star, known.price.plus(Price { students: 1 }), max_width) else known.shifts
 }
