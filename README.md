@@ -170,8 +170,8 @@ and 15 groups for 600 schools in 100 districts.
 A cell of a Total row has to be hidden if it's small, or if it would give away a star, as a total of
 6 does when six schools each have a 1. Other totals are then hidden to protect it. A Total row may
 still be hidden needlessly:
-- If a small count can only be protected by moves among three schools or more, or through more than
-  200 tables, or by steering round many zeros and ones. The search for those is limited.
+- If the only moves that would keep it are hard to find, as when they go through many schools or
+  hundreds of tables, or must steer round many zeros and ones. The search's work is limited.
 - If some of the Total rows' cells have to be hidden. The further ones may not be the fewest.
 - If it's a district's or a region's. It gives way to the state's, and only a few schools outside
   the district are tried for its sake.

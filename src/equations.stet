@@ -97,3 +97,21 @@ pub fn System.of(tables: [Table], given: [Sum]) -> System {
 
   system.merged()
 }
+
+// Just these figures, and the equations that have no others.
+pub fn System.among(self, is_wanted: fn(Figure) -> Bool) -> System {
+  var figures = List<Figure>(), renumbered = Map<Size, Size>()
+  for at, figure in @figures {
+    if not is_wanted(figure) { continue }
+    renumbered[at] = figures.size
+    figures.push(figure)
+  }
+
+  equations = @equations.filter_map(equation => {
+    if not equation.terms.all(term => renumbered.has(term.figure)) { return none }
+    terms = equation.terms.map(term => Term { ..term, figure: renumbered[term.figure] })
+    Equation { ..equation, terms }
+  })
+
+  System { figures, equations }
+}

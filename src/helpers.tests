@@ -1,4 +1,7 @@
 import ./counts { Count, Names, Table }
+import ./equations { System }
+import ./moves { Move }
+import ./prices { Price }
 
 // Makes a table named T, with the schools S0, S1 and so on, and the categories c0, c1 and so on.
 pub fn table_of(rows: List<List<Count>>) -> Table {
@@ -20,4 +23,18 @@ pub table Group | count: Count {
   five          | 5
   nine          | 9
   many          | 70
+}
+
+// The move has to shift its star, keep every equation, and have its true price.
+pub fn check_move(system: System, costs: [Price], star: Size, move: Move) {
+  amounts = Map.of(move.shifts, shift => (shift.figure, shift.amount))
+  expect amounts.has(star) and amounts.size == move.shifts.size
+  expect amounts.all((at, amount) => amount != 0 and system.figures[at].count + amount >= 1)
+  expect system.equations.all(equation => {
+    equation.terms.sum(term => term.weight * (amounts.get(term.figure) else 0)) == 0
+  })
+
+  var price = Price {}
+  for at, _ in amounts { price = price.plus(costs[at]) }
+  expect move.price == price
 }

@@ -1,11 +1,12 @@
 // Chooses the further cells to hide in tables that sums join. Each small count in turn gets a move
 // from moves.stet, and the figures that the move shifts are hidden. Where sums cross, Total rows
-// cost more than other totals, and trades.stet makes the first offer.
+// cost more than other totals, and trades.stet or chains.stet makes the first offer.
 import graph
+import ./chains { Chains }
 import ./counts { Cell, Table }
 import ./equations { System }
 import ./hiding { Cover }
-import ./moves { Finder, Shift }
+import ./moves { Finder, Move, Shift }
 import ./prices { Price, Reach }
 import ./sums { Change, Place, Sum }
 import ./trades { Trader }
@@ -31,6 +32,16 @@ fn groups(sums: [Sum]) -> List<List<Sum>> {
 fn do_cross(sums: [Sum]) -> Bool {
   parts = sums.flat_map(sum => sum.parts)
   Set.of(parts).size < parts.size
+}
+
+// The searches that make the first offer where sums cross.
+type Crossing { trader: Trader, chains: Chains }
+
+fn Crossing.offer(edit self, star: Size, costs: [Price]) -> Move? {
+  trade = @trader.trade(star, costs)
+  if trade?.price.overall == 0 { return trade }
+  chain = @chains.find(star, costs) else return trade
+  if trade is some(move) and move.price <= chain.price { move } else { chain }
 }
 
 // The last resort, which always works: twice as many students of one school and category in every
@@ -71,8 +82,15 @@ const usual_width = 256
 
 fn Plan.add_group(edit self, tables: [Table], sums: [Sum]) {
   system = System.of(tables, sums)
-  trader: Trader? = if do_cross(sums) { Trader(system, tables, sums) } else { none }
-  kept = if trader is none { Map<Size, Reach>() } else { prices.reaches(tables, sums) }
+  var kept = Map<Size, Reach>(), crossing: Crossing? = none
+  if do_cross(sums) {
+    kept = prices.reaches(tables, sums)
+    crossing = Crossing {
+      trader: Trader(system, tables, sums),
+      chains: Chains(system, tables, kept),
+    }
+  }
+
   var finder = Finder(system, tables, kept), is_safe = List.filled(system.figures.size, false)
   var has_hidden_more = false
   for star, figure in system.figures {
@@ -80,10 +98,11 @@ fn Plan.add_group(edit self, tables: [Table], sums: [Sum]) {
 
     // It's worth a long search to keep the old writer's bytes.
     width = if has_hidden_more { usual_width } else { proving_width }
-    shifts = match trader?.trade(star, finder.prices) {
-      some(trade) if trade.price == Price {} => trade.shifts
-      some(trade) if has_hidden_more => finder.improved(star, trade, usual_width)
-      some(trade) => finder.free_move(star, width) else finder.improved(star, trade, usual_width)
+    offer = if edit crossing is some(searches) { searches.offer(star, finder.prices) } else { none }
+    shifts = match offer {
+      some(move) if move.price == Price {} => move.shifts
+      some(move) if has_hidden_more => finder.improved(star, move, usual_width)
+      some(move) => finder.free_move(star, width) else finder.improved(star, move, usual_width)
       none => finder.free_move(star, width)
         else finder.cheap_move(star, usual_width)
         else doubling(system, tables, figure.places[0])

@@ -247,7 +247,8 @@ fn Search.pass(edit self, star: Size, width: Int, allowed: Int) -> Bool {
   not @has_skipped
 }
 
-fn Finder.search(edit self, star: Size, limit: Price, max_width: Int) -> List<Shift>? {
+// Looks for the cheapest move of this star that costs less than `limit`.
+pub fn Finder.move_under(edit self, star: Size, limit: Price, max_width: Int) -> List<Shift>? {
   var search = Search { finder: self, limit }, width = first_width
   while width <= max_width and (width <= assured_width or search.work < @reserve) {
     if search.pass(star, width, work_allowed(width)) or search.limit == Price {} { break }
@@ -261,13 +262,13 @@ fn Finder.search(edit self, star: Size, limit: Price, max_width: Int) -> List<Sh
 
 // Looks for a move of this star that needs nothing more to be hidden.
 pub fn Finder.free_move(edit self, star: Size, max_width: Int) -> List<Shift>? {
-  @search(star, Price { cells: 1 }, max_width)
+  @move_under(star, Price { cells: 1 }, max_width)
 }
 
 // Looks for the move of this star that needs the least to be hidden.
 pub fn Finder.cheap_move(edit self, star: Size, max_width: Int) -> List<Shift>? {
   limit = Price { overall: Int.max_value() }
-  if @search(star, limit, max_width) is some(shifts) { return shifts }
+  if @move_under(star, limit, max_width) is some(shifts) { return shifts }
 
   // A move through dozens of tables is too long for the usual passes.
   var search = Search { finder: self, limit }
@@ -279,5 +280,5 @@ pub fn Finder.cheap_move(edit self, star: Size, max_width: Int) -> List<Shift>? 
 // of the reserve is saved for the stars that would cost an overall Total row.
 pub fn Finder.improved(edit self, star: Size, known: Move, max_width: Int) -> List<Shift> {
   if known.price.overall == 0 and @reserve < first_reserve / 2 { return known.shifts }
-  @search(star, known.price.plus(Price { students: 1 }), max_width) else known.shifts
+  @move_under(star, known.price.plus(Price { students: 1 }), max_width) else known.shifts
 }

@@ -134,3 +134,10 @@ pub fn draw_crossing(
   sums = joined.map(positions => sum_of(positions))
   Crossing { release: Release { tables, sums }, overall }
 }
+
+// A small crossing with odd sums, and many zeros and ones.
+pub fn draw_any_crossing(edit rng: random.Rng) -> Release {
+  shapes = ([Shape.by_sex, :nested][rng.below(2)], Shape.all[rng.below(Shape.all.size)])
+  size = (rng.between(1, 4), rng.between(1, 3))
+  draw_crossing(edit rng, shapes, size, [0, 0, 1, 1, 2, 9], rng.below(2) == 0).release
+}

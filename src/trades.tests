@@ -1,8 +1,8 @@
 import random
 import ./counts { Count }
-import ./helpers { table_of }
+import ./helpers { check_move, table_of }
 import ./moves { Finder }
-import ./releases { Release, Shape }
+import ./releases { Release }
 
 // All, Girls and Boys. Returns the figures in the first small count's trade, negated if they fall.
 fn first_trade(girls: List<List<Count>>, boys: List<List<Count>>) -> List<Int>? {
@@ -38,29 +38,16 @@ test "a 1 finds the only school that can spare a student, however far off" {
   expect first_trade(girls, List.filled(100, List<Count>.filled(1, 0))) == [1, 100]
 }
 
-test "a trade shifts its star, keeps every equation, and has its true price" (seed: u64) {
+test "a trade is a true move of its star" (seed: u64) {
   set_time_limit(120s)
   var rng = random.new(seed)
-  shapes = ([Shape.by_sex, :nested][rng.below(2)], Shape.all[rng.below(Shape.all.size)])
-  size = (rng.between(1, 4), rng.between(1, 3))
-  Release { tables, sums: given } =
-    releases.draw_crossing(edit rng, shapes, size, [0, 0, 1, 1, 2, 9], rng.below(2) == 0).release
-
+  Release { tables, sums: given } = releases.draw_any_crossing(edit rng)
   system = System.of(tables, given)
-  finder = Finder(system, tables, prices.reaches(tables, given))
+  costs = Finder(system, tables, prices.reaches(tables, given)).prices
   trader = Trader(system, tables, given)
   for star, figure in system.figures {
-    if not counts.is_small(figure.count) { continue }
-    trade = trader.trade(star, finder.prices) else continue
-    amounts = Map.of(trade.shifts, shift => (shift.figure, shift.amount))
-    expect amounts.has(star) and amounts.size == trade.shifts.size
-    expect amounts.all((at, amount) => amount != 0 and system.figures[at].count + amount >= 1)
-    expect system.equations.all(equation => {
-      equation.terms.sum(term => term.weight * (amounts.get(term.figure) else 0)) == 0
-    })
-
-    var price = Price {}
-    for at, _ in amounts { price = price.plus(finder.prices[at]) }
-    expect trade.price == price
+    if counts.is_small(figure.count) and trader.trade(star, costs) is some(move) {
+      check_move(system, costs, star, move)
+    }
   }
 }

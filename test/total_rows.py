@@ -147,3 +147,8 @@ expect_shown(80, state(twelve_schools(), regions=2, districts=2), "State")
 expect_shown(840, crossed(300, range(12)))
 schools = [draw_school(random.choice([30, 60, 120, 250, 500])) for _ in range(600)]
 expect_shown(80, state(schools, regions=5, districts=20), "State")
+
+# These are so small that some counts can only move through three schools.
+random.seed(2)
+schools = [draw_school(random.choice([8, 15, 30, 60])) for _ in range(600)]
+expect_shown(80, state(schools, regions=5, districts=20), "State")

@@ -1,0 +1,34 @@
+import random
+import ./counts { Count }
+import ./helpers { check_move, table_of }
+import ./releases { Release }
+import ./sums { Sum }
+
+test "a student's sex can come from one school, and her income from another" {
+  // All, Girls, Boys, Low income and Other income, in three schools.
+  schools = [[1, 7, 17], [1, 7, 0], [0, 0, 17], [1, 0, 8], [0, 7, 9]]
+  tables = schools.map(column => table_of(column.map(count => List.filled(1, Count(count)))))
+  given = [Sum { whole: 0, parts: [1, 2] }, Sum { whole: 0, parts: [3, 4] }]
+  (system, kept) = (System.of(tables, given), prices.reaches(tables, given))
+
+  var chains = Chains(system, tables, kept)
+  move = chains.find(0, Finder(system, tables, kept).prices) else panic("there's a chain")
+  expect move.price.overall == 0
+  expect move.shifts.map(shift => shift.amount * system.figures[shift.figure].count)
+    == [1, -7, -8, 9]
+}
+
+test "a chain is a true move of its star" (seed: u64) {
+  set_time_limit(120s)
+  var rng = random.new(seed)
+  Release { tables, sums: given } = releases.draw_any_crossing(edit rng)
+  (system, kept) = (System.of(tables, given), prices.reaches(tables, given))
+  costs = Finder(system, tables, kept).prices
+
+  var chains = Chains(system, tables, kept)
+  for star, figure in system.figures {
+    if counts.is_small(figure.count) and chains.find(star, costs) is some(move) {
+      check_move(system, costs, star, move)
+    }
+  }
+}
