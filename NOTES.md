@@ -59,7 +59,7 @@ None.
 - Small counts are protected in reading order. Each hides the fewest further totals, then the fewest
   cells, then the fewest students. That needn't give the fewest stars for the table as a whole. In
   tables that sums join, that's counted over all of them, and is only an aim.
-- Where sums cross, two things come before that: the fewest cells in the overall Total rows, and then
-  in the local ones. A table is local, as a district is, if it's a part of a sum in which no school
-  has students in two parts.
+- Where sums cross, two things come before that: the fewest cells in the overall Total rows, and
+  then in the local ones. A table is local, as a district is, if it's a part of a sum in which no
+  school has students in two parts. Any other is overall.
 - A further hidden cell has the same star as a small count, so readers aren't told which is which.

@@ -164,8 +164,8 @@ districts. They can take ten seconds if half of the counts are 1.
 mix of sex, race and grade, or the same groups for a state and its districts. A small count is then
 protected by students who could be at another school, which keeps the Total rows at the price of
 more stars elsewhere. The state's Total rows come first, and then those of regions and districts.
-The 168 tables for 2 sexes, 7 races and 6 grades take under 10 seconds for 300 schools. So do All
-and 15 groups for 600 schools in 100 districts.
+The 168 tables for 2 sexes, 7 races and 6 grades take about 10 seconds for 300 schools, and a minute
+for 2,000. All and 15 groups take about 5 seconds for 600 schools in 100 districts.
 
 A cell of a Total row has to be hidden if it's small, or if it would give away a star, as a total of
 6 does when six schools each have a 1. Other totals are then hidden to protect it. A Total row may
@@ -298,8 +298,9 @@ properties.
 - Tables that sums join keep the old writer's bytes unless a small count could have been worked out,
   and in simple releases hide as little as NOTES.md says. Small releases are compared with a
   brute-force guesser.
-- Where sums cross, the Total rows stay as "Total rows" says. Small releases are compared with a
-  brute-force guesser, and one large release of each kind is timed.
+- Where sums cross, Total rows other than a district's or a region's are shown if the small counts
+  can move without them. Small releases are compared with a brute-force guesser, and three large
+  ones are timed.
 - The tables and the explanation have the same bytes with or without `--percents`.
 - Looking for warnings stays quick when a school is in 20,000 tables.
 - Good CSV files are accepted, no sum in the file is lost, and other columns and leading zeros

@@ -153,7 +153,7 @@ test "a table that's split in many ways keeps its row of totals" {
   expect further_spots(release).all(((_, row, _)) => row < all.size)
 }
 
-test "where sums cross, the overall Total rows are shown if the small counts can move without them" {
+test "where sums cross, overall Total rows are shown if the small counts can move without them" {
   set_time_limit(120s)
   var rng = random.new(1), kept = 0
   for _ in 0..60 {
