@@ -19,8 +19,13 @@ tmp/main, and it needs the folder main.foreign beside it.
     END
     tmp/main tmp/counts.csv --out tmp/tables.txt --explanation tmp/private.txt
 
-A file may hold many tables. Each needs a count for every pairing of its schools and categories.
-tables.txt is the one to publish:
+A file may hold many tables. Each needs exactly one count for every pairing of its schools and
+categories, and can't add up to more than 999,999,999, since the layout has room for nine digits.
+Other columns and a count's leading zeros are ignored, however long they are. No output can be saved
+over an input or another output, but the two inputs may be one file.
+
+tables.txt is the one to publish. A 0 is always shown, and a further hidden cell has the same star
+as a small count:
 
     Reading
     School      Below      Meets      Total
