@@ -59,10 +59,42 @@ const explained = """
 
   """
 
-const command = "counts.csv --out tables.txt --explanation why.txt"
+const counts_by_sex = """
+  table,school,category,count
+  All,Alder,Below,12
+  All,Alder,Meets,78
+  All,Birch,Below,26
+  All,Birch,Meets,105
+  All,Cedar,Below,46
+  All,Cedar,Meets,202
+  Girls,Alder,Below,3
+  Girls,Alder,Meets,40
+  Girls,Birch,Below,12
+  Girls,Birch,Meets,55
+  Girls,Cedar,Below,21
+  Girls,Cedar,Meets,104
+  Boys,Alder,Below,9
+  Boys,Alder,Meets,38
+  Boys,Birch,Below,14
+  Boys,Birch,Meets,50
+  Boys,Cedar,Below,25
+  Boys,Cedar,Meets,98
+  """
 
-fn with_tool(scene: fn()) {
-  scenarios.run(main, autostart: false, files: [("counts.csv", counts_csv)], scene)
+const sums_by_sex = "table,by,part\nAll,sex,Girls\nAll,sex,Boys\n"
+
+const command = "counts.csv --out tables.txt --explanation why.txt"
+const with_sums = "{command} --sums sums.csv"
+const with_percents = "{command} --percents percents.csv"
+
+// Plays the scene on a machine that has these two files. Only `with_sums` names the second.
+fn with_files(counted: Str = counts_csv, summed: Str = sums_by_sex, scene: fn()) {
+  scenarios.run(
+    main,
+    autostart: false,
+    files: [("counts.csv", counted), ("sums.csv", summed)],
+    scene,
+  )
 }
 
 fn refused(exit_code: Int, message: Str) -> CommandResult {
@@ -70,7 +102,7 @@ fn refused(exit_code: Int, message: Str) -> CommandResult {
 }
 
 test "the tables and the explanation are saved" with scenarios {
-  with_tool(() => {
+  with_files(() => {
     expect run_command(command) == CommandResult {}
     expect read_file("tables.txt") == published
     expect read_file("why.txt") == explained
@@ -78,8 +110,7 @@ test "the tables and the explanation are saved" with scenarios {
 }
 
 test "bad input is refused, and nothing is saved" with scenarios {
-  with_tool(() => {
-    write_file("counts.csv", "{counts_csv}\nMaths,Birch,Entered,many")
+  with_files("{counts_csv}\nMaths,Birch,Entered,many", () => {
     expect run_command(command)
       == refused(2, "counts.csv: line 7: the count isn't a whole number from 0 to 999,999,999")
     scenarios.remove_file("counts.csv")
@@ -89,7 +120,7 @@ test "bad input is refused, and nothing is saved" with scenarios {
 }
 
 test "an output that can't be saved is reported" with scenarios {
-  with_tool(() => {
+  with_files(() => {
     expect run_command("counts.csv --out no/tables.txt --explanation why.txt")
       == refused(3, `"no/tables.txt": no such file or folder`)
     expect run_command("counts.csv --out tables.txt --explanation no/why.txt")
@@ -100,7 +131,7 @@ test "an output that can't be saved is reported" with scenarios {
 
 test "nothing is saved if the old writer disagrees" with scenarios {
   Legacy.write.answer_next(published.replace("67", "68"))
-  with_tool(() => {
+  with_files(() => {
     expect run_command(command) == refused(1, "Reading: the old writer has other names or numbers")
     expect read_file("tables.txt") is none and read_file("why.txt") is none
   })
@@ -108,8 +139,7 @@ test "nothing is saved if the old writer disagrees" with scenarios {
 
 test "a failure of the CSV reader or the old writer quotes no count" with scenarios {
   Legacy.write.answer_next(glue.LibraryError { message: "ValueError: can't write 3" })
-  with_tool(() => {
-    write_file("counts.csv", "{counts_csv}\nMaths,Birch,Entered,3\"")
+  with_files("{counts_csv}\nMaths,Birch,Entered,3\"", () => {
     expect run_command(command) == refused(
       2,
       "counts.csv: an unquoted cell contains a quote, on line 7"
@@ -123,7 +153,7 @@ test "a failure of the CSV reader or the old writer quotes no count" with scenar
 
 test "no file can have two roles" with scenarios {
   (out, private) = each(("./counts.csv", "b"), ("a", "./counts.csv"), ("a", "a"), ("a", "./a"))
-  with_tool(() => {
+  with_files(() => {
     expect run_command("counts.csv --out {out} --explanation {private}")
       == refused(2, "COUNTS, --out and --explanation have to be three different files")
     expect read_file("counts.csv") == counts_csv
@@ -132,7 +162,7 @@ test "no file can have two roles" with scenarios {
 }
 
 test "whatever fails, each file is whole, and new tables have their explanation" with scenarios {
-  with_tool(() => {
+  with_files(() => {
     write_file("tables.txt", "old tables")
     write_file("why.txt", "old explanation")
     result = simulate(() => run_command(command))
@@ -145,7 +175,7 @@ test "whatever fails, each file is whole, and new tables have their explanation"
 }
 
 test "two runs at once leave whole files" with scenarios {
-  with_tool(() => scenarios.check_concurrent(command, command))
+  with_files(() => scenarios.check_concurrent(command, command))
 }
 
 fn make_link(link: Str, target: Str) {
@@ -158,7 +188,7 @@ fn make_link(link: Str, target: Str) {
 
 test "whatever fails, a link never brings the explanation to the public name" with scenarios {
   (link, target) = each(("why.txt", "tables.txt"), ("tables.txt", "why.txt"))
-  with_tool(() => {
+  with_files(() => {
     make_link(link, target)
     result = simulate(() => run_command(command))
     expect result.exit_code != 0
@@ -195,8 +225,7 @@ const district_and_region = """
   """
 
 test "a cell that another table shows for the same school is warned of" with scenarios {
-  with_tool(() => {
-    write_file("counts.csv", district_and_region)
+  with_files(district_and_region, () => {
     result = run_command(command)
     expect read_file("tables.txt") == """
       North
@@ -266,8 +295,7 @@ test "a warning names the first table that shows the cell, in any category order
     Large schools,Oak,Below,20
     Large schools,Oak,Meets,70
     """
-  with_tool(() => {
-    write_file("counts.csv", input)
+  with_files(input, () => {
     expect run_command(command) == warned
     expect read_file("why.txt") == """
       PRIVATE. This gives the hidden counts, so don't publish it.
@@ -320,8 +348,7 @@ test "a school with other counts isn't the same school" with scenarios {
     Math,Cedar,Meets,25
     Math,Cedar,Exceeds,7
     """
-  with_tool(() => {
-    write_file("counts.csv", input)
+  with_files(input, () => {
     expect run_command(command) == CommandResult {}
     expect read_file("why.txt") == """
       PRIVATE. This gives the hidden counts, so don't publish it.
@@ -350,8 +377,7 @@ test "a school with other counts isn't the same school" with scenarios {
 }
 
 test "a run that fails doesn't ask for its warnings to be read" with scenarios {
-  with_tool(() => {
-    write_file("counts.csv", district_and_region)
+  with_files(district_and_region, () => {
     expect run_command("counts.csv --out no/tables.txt --explanation why.txt")
       == refused(3, `"no/tables.txt": no such file or folder`)
   })
@@ -374,8 +400,7 @@ const two_subjects = """
   """
 
 test "a run that hides a total asks for its warning to be read" with scenarios {
-  with_tool(() => {
-    write_file("counts.csv", two_subjects)
+  with_files(two_subjects, () => {
     expect run_command(command) == warned
     expect read_file("tables.txt") == """
       Reading
@@ -403,8 +428,7 @@ test "a run that hides a total asks for its warning to be read" with scenarios {
 }
 
 test "a name that looks like a warning isn't one" with scenarios {
-  with_tool(() => {
-    write_file("counts.csv", counts_csv.replace("Alder", "Warning: Alder"))
+  with_files(counts_csv.replace("Alder", "Warning: Alder"), () => {
     expect run_command(command) == CommandResult {}
   })
 }
@@ -466,8 +490,7 @@ test "a run warns of just what a proofreader would, and says so once" (seed: u64
   var rng = random.new(seed)
   known = draw_schools(edit rng)
   tables = List.filled_by(rng.between(1, 12), at => draw_table(edit rng, "T{at}", known))
-  with_tool(() => {
-    write_file("counts.csv", csv_of(tables))
+  with_files(csv_of(tables), () => {
     result = run_command(command)
     owed = proofreader.warnings(tables, read_file("tables.txt") else "")
     why = read_file("why.txt") else ""
@@ -491,8 +514,7 @@ test "a category that's the sum of the others is warned of" with scenarios {
     Reading,Birch,Boys,55
     Reading,Birch,All students,67
     """
-  with_tool(() => {
-    write_file("counts.csv", input)
+  with_files(input, () => {
     expect run_command(command) == warned
     expect read_file("why.txt") == """
       PRIVATE. This gives the hidden counts, so don't publish it.
@@ -525,8 +547,7 @@ test "sums are warned of even if nothing is hidden, and the category's comes fir
     Reading,Birch,Girls,12
     Reading,Birch,Boys,55
     """
-  with_tool(() => {
-    write_file("counts.csv", input)
+  with_files(input, () => {
     expect run_command(command) == warned
     expect read_file("why.txt") == """
       PRIVATE. This gives the hidden counts, so don't publish it.
@@ -561,8 +582,7 @@ test "one school, an even split and a near miss aren't taken for sums" with scen
     Near miss,Fir,Meets,6
     Near miss,Fir,Exceeds,12
     """
-  with_tool(() => {
-    write_file("counts.csv", input)
+  with_files(input, () => {
     expect run_command(command) == CommandResult {}
     expect read_file("why.txt") == """
       PRIVATE. This gives the hidden counts, so don't publish it.
@@ -592,8 +612,7 @@ test "a long note doesn't stop the run" with scenarios {
     Reading,Birch,Below,12,
     Reading,Birch,Meets,55,
     """
-  with_tool(() => {
-    write_file("counts.csv", input)
+  with_files(input, () => {
     expect run_command(command) == CommandResult {}
     expect read_file("tables.txt") == published.cut_text("\nMaths").0
   })
@@ -607,8 +626,7 @@ test "a count after 5,000 zeros is read" with scenarios {
     Growth,Birch,-1 level,7
     Growth,Birch,+1 level,55
     """
-  with_tool(() => {
-    write_file("counts.csv", input)
+  with_files(input, () => {
     expect run_command(command) == CommandResult {}
     expect read_file("tables.txt") == """
       Growth
@@ -633,8 +651,7 @@ test "zeros before the counts change nothing, however many" (seed: u64) with sce
     "{names},{"0".repeat(rng.below(1 << rng.below(19)))}{count else panic("a line has commas")}"
   })
 
-  with_tool(() => {
-    write_file("counts.csv", "{lines[0]}\n{padded.join("\n")}")
+  with_files("{lines[0]}\n{padded.join("\n")}", () => {
     expect run_command(command) == CommandResult {}
     expect read_file("tables.txt") == published and read_file("why.txt") == explained
   })
@@ -671,49 +688,14 @@ test "another column changes nothing, whatever is in it or its heading" (seed: u
   }
 
   input = out.take_text()
-  with_tool(() => {
-    write_file("counts.csv", input)
+  with_files(input, () => {
     expect run_command(command) == CommandResult {}
     expect read_file("tables.txt") == published and read_file("why.txt") == explained
   })
 }
 
-const with_sums = "{command} --sums sums.csv"
-const sums_by_sex = "table,by,part\nAll,sex,Girls\nAll,sex,Boys\n"
-
-const counts_by_sex = """
-  table,school,category,count
-  All,Alder,Below,12
-  All,Alder,Meets,78
-  All,Birch,Below,26
-  All,Birch,Meets,105
-  All,Cedar,Below,46
-  All,Cedar,Meets,202
-  Girls,Alder,Below,3
-  Girls,Alder,Meets,40
-  Girls,Birch,Below,12
-  Girls,Birch,Meets,55
-  Girls,Cedar,Below,21
-  Girls,Cedar,Meets,104
-  Boys,Alder,Below,9
-  Boys,Alder,Meets,38
-  Boys,Birch,Below,14
-  Boys,Birch,Meets,50
-  Boys,Cedar,Below,25
-  Boys,Cedar,Meets,98
-  """
-
-fn with_release(counted: Str, summed: Str, scene: fn()) {
-  scenarios.run(
-    main,
-    autostart: false,
-    files: [("counts.csv", counted), ("sums.csv", summed)],
-    scene,
-  )
-}
-
 test "a table is given stars so that it can't be subtracted from another" with scenarios {
-  with_release(counts_by_sex, sums_by_sex, () => {
+  with_files(counts_by_sex, sums_by_sex, () => {
     expect run_command(with_sums) == CommandResult {}
     expect read_file("tables.txt") == """
       All
@@ -830,7 +812,7 @@ test "a school has the same stars in its district, its region and its state" wit
     State,region,Region
     State,region,Island
     """
-  with_release(counted, summed, () => {
+  with_files(counted, summed, () => {
     expect run_command(with_sums) == CommandResult {}
     expect read_file("tables.txt") == """
       North
@@ -908,7 +890,7 @@ test "joined tables that are already safe keep the old writer's bytes" with scen
     Boys,Cedar,Below,25
     Boys,Cedar,Meets,98
     """
-  with_release(counted, sums_by_sex, () => {
+  with_files(counted, sums_by_sex, () => {
     expect run_command(with_sums) == CommandResult {}
     expect read_file("why.txt") == """
       PRIVATE. This gives the hidden counts, so don't publish it.
@@ -980,7 +962,7 @@ test "a table can be a sum in two ways" with scenarios {
     All,income,Low income
     All,income,Other income
     """
-  with_release(counted, summed, () => {
+  with_files(counted, summed, () => {
     expect run_command(with_sums) == CommandResult {}
     expect read_file("tables.txt") == """
       All
@@ -1058,7 +1040,7 @@ test "a district of one school can't be found from its region's totals" with sce
     Region,district,Island
     Region,district,North
     """
-  with_release(counted, summed, () => {
+  with_files(counted, summed, () => {
     expect run_command(with_sums) == warned
     expect read_file("tables.txt") == """
       Island
@@ -1093,7 +1075,7 @@ test "a district of one school can't be found from its region's totals" with sce
 }
 
 test "sums that are wrong or missing are refused, and nothing is saved" with scenarios {
-  with_release(counts_by_sex.replace("Meets,50", "Meets,51"), sums_by_sex, () => {
+  with_files(counts_by_sex.replace("Meets,50", "Meets,51"), sums_by_sex, () => {
     expect run_command(with_sums)
       == refused(2, "sums.csv: All by sex doesn't add up at Birch / Meets")
     scenarios.remove_file("sums.csv")
@@ -1104,7 +1086,7 @@ test "sums that are wrong or missing are refused, and nothing is saved" with sce
 
 test "neither output can be saved over the sums" with scenarios {
   (out, private) = each(("sums.csv", "a"), ("a", "./sums.csv"))
-  with_release(counts_by_sex, sums_by_sex, () => {
+  with_files(counts_by_sex, sums_by_sex, () => {
     expect run_command("counts.csv --sums sums.csv --out {out} --explanation {private}")
       == refused(2, "SUMS, --out and --explanation have to be three different files")
     expect read_file("sums.csv") == sums_by_sex and read_file("a") is none
@@ -1181,7 +1163,7 @@ test "a release is safe and explained, and a table in no sum is as before" (seed
   release = releases.draw(edit rng, shape, size, [0, 1, 3, 6, 9, 20, 40], rng.below(3) == 0)
   known = draw_schools(edit rng)
   tables = [draw_table(edit rng, "Alone", known)] + release.tables
-  with_release(csv_of(tables), sums_csv_of(release), () => {
+  with_files(csv_of(tables), sums_csv_of(release), () => {
     expect run_command(command).exit_code == 0
     before = read_file("tables.txt") else ""
     result = run_command(with_sums)
@@ -1202,8 +1184,6 @@ test "a release is safe and explained, and a table in no sum is as before" (seed
   })
 }
 
-const with_percents = "{command} --percents percents.csv"
-
 const percents_csv = """
   table,school,category,percent
   Reading,Alder,Below,*
@@ -1222,17 +1202,16 @@ fn refused_as_shared() -> CommandResult {
 }
 
 test "the percents are saved, and the other files stay the same" with scenarios {
-  with_tool(() => {
+  with_files(() => {
     expect run_command(with_percents) == CommandResult {}
     expect read_file("percents.csv") == percents_csv
     expect read_file("tables.txt") == published and read_file("why.txt") == explained
   })
 }
 
-test "the README's first example has the ticket's percents" with scenarios {
+test "a row that has no star gets its percents, as in the README" with scenarios {
   cedar = "Reading,Cedar,Below,21\nReading,Cedar,Meets,104"
-  with_tool(() => {
-    write_file("counts.csv", counts_csv.replace("Maths,Alder,Entered,43", cedar))
+  with_files(counts_csv.replace("Maths,Alder,Entered,43", cedar), () => {
     expect run_command(with_percents) == CommandResult {}
     expect read_file("percents.csv") == """
       table,school,category,percent
@@ -1259,7 +1238,7 @@ test "the percents have the stars that a sum adds" with scenarios {
     Boys,Cedar,Below,30
     Boys,Cedar,Meets,70
     """
-  with_release(counted, sums_by_sex, () => {
+  with_files(counted, sums_by_sex, () => {
     expect run_command("{with_percents} --sums sums.csv") == CommandResult {}
     expect read_file("percents.csv") == """
       table,school,category,percent
@@ -1294,7 +1273,7 @@ test "the percents have the stars that a sum adds" with scenarios {
 
 test "no percents are saved after a refusal or a failed comparison" with scenarios {
   Legacy.write.answer_next(published.replace("67", "68"))
-  with_tool(() => {
+  with_files(() => {
     expect run_command(with_percents).exit_code == 1
     expect run_command("{with_percents} --sums missing.csv").exit_code == 2
     write_file("counts.csv", "{counts_csv}\nMaths,Birch,Entered,many")
@@ -1308,7 +1287,7 @@ test "percents that can't be saved are reported, and no tables are saved" with s
     ("missing/percents.csv", "no such file or folder"),
     ("counts.csv/percents.csv", "it isn't a folder"),
   )
-  with_tool(() => {
+  with_files(() => {
     expect run_command("{command} --percents {path}") == refused(3, "\"{path}\": {reason}")
     expect read_file("tables.txt") is none
   })
@@ -1316,7 +1295,7 @@ test "percents that can't be saved are reported, and no tables are saved" with s
 
 test "the percents can't be saved over any other file" with scenarios {
   path = each("", "./") + each("counts.csv", "sums.csv", "tables.txt", "why.txt")
-  with_release(counts_by_sex, sums_by_sex, () => {
+  with_files(counts_by_sex, sums_by_sex, () => {
     expect run_command("{with_sums} --percents {path}") == refused_as_shared()
     expect read_file("counts.csv") == counts_by_sex and read_file("sums.csv") == sums_by_sex
     expect read_file("tables.txt") is none and read_file("why.txt") is none
@@ -1326,7 +1305,7 @@ test "the percents can't be saved over any other file" with scenarios {
 test "the percents can't be linked to another output that isn't there yet" with scenarios {
   other = each("tables.txt", "why.txt")
   (link, target) = each(("percents.csv", other), (other, "percents.csv"))
-  with_tool(() => {
+  with_files(() => {
     make_link(link, target)
     expect run_command(with_percents) == refused_as_shared()
     expect read_file(target) == ""
@@ -1336,7 +1315,7 @@ test "the percents can't be linked to another output that isn't there yet" with 
 test "whatever fails, a link never joins the percents to another output" with scenarios {
   other = each("tables.txt", "why.txt")
   (link, target) = each(("percents.csv", other), (other, "percents.csv"))
-  with_tool(() => {
+  with_files(() => {
     make_link(link, target)
     expect simulate(() => run_command(with_percents)).exit_code != 0
     expect (read_file(target) else "") == ""
@@ -1344,7 +1323,7 @@ test "whatever fails, a link never joins the percents to another output" with sc
 }
 
 test "whatever fails, the percents are whole, and new tables have them" with scenarios {
-  with_tool(() => {
+  with_files(() => {
     for name in ["tables.txt", "why.txt", "percents.csv"] { write_file(name, "old") }
     result = simulate(() => run_command(with_percents))
     saved = (read_file("why.txt"), read_file("percents.csv"), read_file("tables.txt"))
@@ -1357,7 +1336,7 @@ test "whatever fails, the percents are whole, and new tables have them" with sce
 }
 
 test "two runs at once leave whole percents" with scenarios {
-  with_tool(() => scenarios.check_concurrent(with_percents, with_percents))
+  with_files(() => scenarios.check_concurrent(with_percents, with_percents))
 }
 
 // Tries every percent, and takes the nearest, or the higher of two.
@@ -1398,7 +1377,7 @@ test "any release has the model's percents, and they change nothing else" (seed:
   size = (rng.between(1, 3), rng.between(1, 4))
   release = releases.draw(edit rng, shape, size, [0, 0, 0, 1, 2, 5, 11, 75], rng.below(3) == 0)
   plain = if rng.below(2) == 0 { command } else { with_sums }
-  with_release(csv_of(release.tables), sums_csv_of(release), () => {
+  with_files(csv_of(release.tables), sums_csv_of(release), () => {
     result = run_command(plain)
     (tables, why) = (read_file("tables.txt") else "", read_file("why.txt"))
     for name in ["tables.txt", "why.txt"] { scenarios.remove_file(name) }
@@ -1420,7 +1399,7 @@ test "an option that's given twice is refused, and no file changes" with scenari
   again = option + each(" ", "=") + each(first, "other.csv")
   once = "{with_sums} --percents percents.csv"
   line = each("{once} {again}", "{again} {once}")
-  with_release(counts_by_sex, sums_by_sex, () => {
+  with_files(counts_by_sex, sums_by_sex, () => {
     write_file("other.csv", sums_by_sex)
     result = run_command(line)
     expect result.exit_code == 2 and result.stdout == ""
@@ -1431,7 +1410,7 @@ test "an option that's given twice is refused, and no file changes" with scenari
 }
 
 test "a second file of counts is refused" with scenarios {
-  with_tool(() => {
+  with_files(() => {
     expect run_command("{command} counts.csv").exit_code == 2
     expect read_file("tables.txt") is none and read_file("why.txt") is none
   })
@@ -1442,8 +1421,7 @@ fn refused_as_formula(name: Str) -> CommandResult {
 }
 
 test "a school named =1+1 is refused with --percents, and accepted without" with scenarios {
-  with_tool(() => {
-    write_file("counts.csv", counts_csv.replace("Birch", "=1+1"))
+  with_files(counts_csv.replace("Birch", "=1+1"), () => {
     expect run_command(with_percents) == refused_as_formula("=1+1")
     expect ["tables.txt", "why.txt", "percents.csv"].all(name => read_file(name) is none)
     expect run_command(command) == CommandResult {}
@@ -1461,8 +1439,7 @@ test "a name may have a formula's signs after its start" with scenarios {
     Grades 3-5,Cedar,Below,400
     Grades 3-5,Cedar,Meets+,500
     """
-  with_tool(() => {
-    write_file("counts.csv", input)
+  with_files(input, () => {
     expect run_command(with_percents) == warned
     expect read_file("percents.csv") == """
       table,school,category,percent
@@ -1482,8 +1459,7 @@ test "a name may have a formula's signs after its start" with scenarios {
 test "a name of any kind is refused just if it begins as a formula does" with scenarios {
   name = each("=", "+", "-", "@", "*", "'", "é") + each("", "A1, B2")
   replaced = each("Maths", "Birch", "Entered")
-  with_tool(() => {
-    write_file("counts.csv", counts_csv.replace(replaced, "\"{name}\""))
+  with_files(counts_csv.replace(replaced, "\"{name}\""), () => {
     result = run_command(with_percents)
     if "=+-@".bytes.has(name[0]) {
       expect result == refused_as_formula(name)
