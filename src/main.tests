@@ -5,13 +5,13 @@ import glue
 import random
 import server/scenarios { CommandResult, read_file, run_command, write_file }
 import ./counts { Count, Names, Table }
-import ./helpers { Group }
 import ./joint_snooper { Spot }
 import ./legacy { Legacy }
 import ./proofreader
 import ./releases { Release, Shape }
+import ./scenes/samples { csv_of, draw_schools, draw_table, stars_in, sums_csv_of }
 
-const counts_csv = """
+pub const counts_csv = """
   table,school,category,count
   Reading,Alder,Below,3
   Reading,Alder,Meets,40
@@ -20,7 +20,7 @@ const counts_csv = """
   Maths,Alder,Entered,43
   """
 
-const published = """
+pub const published = """
   Reading
   School      Below      Meets      Total
   ------  ---------  ---------  ---------
@@ -40,7 +40,7 @@ const published = """
 
   """
 
-const explained = """
+pub const explained = """
   PRIVATE. This gives the hidden counts, so don't publish it.
   SHA-256 of the tables: 9a143a0f933ea8b57e1c361276a441509fd5b04cd319cb928bd793a79a6928f8
 
@@ -59,7 +59,7 @@ const explained = """
 
   """
 
-const counts_by_sex = """
+pub const counts_by_sex = """
   table,school,category,count
   All,Alder,Below,12
   All,Alder,Meets,78
@@ -81,14 +81,14 @@ const counts_by_sex = """
   Boys,Cedar,Meets,98
   """
 
-const sums_by_sex = "table,by,part\nAll,sex,Girls\nAll,sex,Boys\n"
+pub const sums_by_sex = "table,by,part\nAll,sex,Girls\nAll,sex,Boys\n"
 
-const command = "counts.csv --out tables.txt --explanation why.txt"
-const with_sums = "{command} --sums sums.csv"
-const with_percents = "{command} --percents percents.csv"
+pub const command = "counts.csv --out tables.txt --explanation why.txt"
+pub const with_sums = "{command} --sums sums.csv"
+pub const with_percents = "{command} --percents percents.csv"
 
 // Plays the scene on a machine that has these two files. Only `with_sums` names the second.
-fn with_files(counted: Str = counts_csv, summed: Str = sums_by_sex, scene: fn()) {
+pub fn with_files(counted: Str = counts_csv, summed: Str = sums_by_sex, scene: fn()) {
   scenarios.run(
     main,
     autostart: false,
@@ -97,8 +97,17 @@ fn with_files(counted: Str = counts_csv, summed: Str = sums_by_sex, scene: fn())
   )
 }
 
-fn refused(exit_code: Int, message: Str) -> CommandResult {
+pub fn refused(exit_code: Int, message: Str) -> CommandResult {
   CommandResult { exit_code, stderr: "school-results: {message}\n" }
+}
+
+pub const warned = CommandResult {
+  stderr: "school-results: read the warnings in the explanation before you publish\n",
+}
+
+// How a run has to end if it saved this explanation.
+pub fn result_for(why: Str) -> CommandResult {
+  if why.contains("\n  Warning: ") { warned } else { CommandResult {} }
 }
 
 test "the tables and the explanation are saved" with scenarios {
@@ -193,414 +202,6 @@ test "whatever fails, a link never brings the explanation to the public name" wi
     result = simulate(() => run_command(command))
     expect result.exit_code != 0
     expect (read_file("tables.txt") else "") == ""
-  })
-}
-
-const warned = CommandResult {
-  stderr: "school-results: read the warnings in the explanation before you publish\n",
-}
-
-// How a run has to end if it saved this explanation.
-fn result_for(why: Str) -> CommandResult {
-  if why.contains("\n  Warning: ") { warned } else { CommandResult {} }
-}
-
-const district_and_region = """
-  table,school,category,count
-  North,Alder,Below,3
-  North,Alder,Meets,40
-  North,Alder,Exceeds,41
-  North,Birch,Below,12
-  North,Birch,Meets,20
-  North,Birch,Exceeds,30
-  Region,Alder,Below,3
-  Region,Alder,Meets,40
-  Region,Alder,Exceeds,41
-  Region,Birch,Below,12
-  Region,Birch,Meets,20
-  Region,Birch,Exceeds,30
-  Region,Cedar,Below,6
-  Region,Cedar,Meets,25
-  Region,Cedar,Exceeds,7
-  """
-
-test "a cell that another table shows for the same school is warned of" with scenarios {
-  with_files(district_and_region, () => {
-    result = run_command(command)
-    expect read_file("tables.txt") == """
-      North
-      School      Below      Meets    Exceeds      Total
-      ------  ---------  ---------  ---------  ---------
-      Alder           *          *         41         84
-      Birch           *          *         30         62
-      ------  ---------  ---------  ---------  ---------
-      Total          15         60         71        146
-      * Not shown, to protect small groups.
-
-      Region
-      School      Below      Meets    Exceeds      Total
-      ------  ---------  ---------  ---------  ---------
-      Alder           *         40          *         84
-      Birch          12         20         30         62
-      Cedar           *         25          *         38
-      ------  ---------  ---------  ---------  ---------
-      Total          21         85         78        184
-      * Not shown, to protect small groups.
-
-      """
-    expect read_file("why.txt") == """
-      PRIVATE. This gives the hidden counts, so don't publish it.
-      SHA-256 of the tables: d0b4c19df86525f036475ae6de475ba8502f57383f50b764329c769040577d17
-
-      North
-        Compared with the old writer: 3 more stars, and no other change.
-        Small counts:
-          Alder / Below = 3
-        Alder / Below is the only small count in its row. Hidden to protect it:
-          Alder / Meets = 40
-          Birch / Meets = 20
-          Birch / Below = 12
-        Warning: Alder / Meets is hidden here, but shown in Region.
-        Warning: Birch / Below is hidden here, but shown in Region.
-        Warning: Birch / Meets is hidden here, but shown in Region.
-
-      Region
-        Compared with the old writer: 3 more stars, and no other change.
-        Small counts:
-          Alder / Below = 3
-        Alder / Below is the only small count in its row. Hidden to protect it:
-          Alder / Exceeds = 41
-          Cedar / Exceeds = 7
-          Cedar / Below = 6
-        Warning: Alder / Exceeds is hidden here, but shown in North.
-
-      """
-    expect result == warned
-  })
-}
-
-test "a warning names the first table that shows the cell, in any category order" with scenarios {
-  input = """
-    table,school,category,count
-    East,Elm,Below,2
-    East,Elm,Meets,1
-    East,Birch,Below,12
-    East,Birch,Meets,55
-    Coast,Birch,Meets,55
-    Coast,Birch,Below,12
-    Coast,Fir,Meets,30
-    Coast,Fir,Below,9
-    Large schools,Birch,Below,12
-    Large schools,Birch,Meets,55
-    Large schools,Oak,Below,20
-    Large schools,Oak,Meets,70
-    """
-  with_files(input, () => {
-    expect run_command(command) == warned
-    expect read_file("why.txt") == """
-      PRIVATE. This gives the hidden counts, so don't publish it.
-      SHA-256 of the tables: 562d246d90d8308ab2f7d9f35058bc689088983bb01173dc730f16ba6dc770ab
-
-      East
-        Compared with the old writer: 3 more stars, and no other change.
-        Small counts:
-          Elm / Below = 2
-          Elm / Meets = 1
-          Elm / Total = 3
-        Elm / Below is the only small count in its column. Hidden to protect it:
-          Birch / Meets = 55
-          Birch / Below = 12
-        Elm / Total is the only small count in its column. Hidden to protect it:
-          Birch / Total = 67
-        Warning: a total is hidden. Check that no other table gives it away.
-        Warning: Birch / Below is hidden here, but shown in Coast.
-        Warning: Birch / Meets is hidden here, but shown in Coast.
-        Warning: Birch / Total is hidden here, but shown in Coast.
-
-      Coast
-        Compared with the old writer: the same bytes.
-        Nothing is hidden.
-
-      Large schools
-        Compared with the old writer: the same bytes.
-        Nothing is hidden.
-
-      """
-  })
-}
-
-test "a school with other counts isn't the same school" with scenarios {
-  input = """
-    table,school,category,count
-    Reading,Alder,Below,3
-    Reading,Alder,Meets,40
-    Reading,Alder,Exceeds,41
-    Reading,Birch,Below,12
-    Reading,Birch,Meets,20
-    Reading,Birch,Exceeds,30
-    Math,Alder,Below,3
-    Math,Alder,Meets,41
-    Math,Alder,Exceeds,40
-    Math,Birch,Below,12
-    Math,Birch,Meets,21
-    Math,Birch,Exceeds,29
-    Math,Cedar,Below,6
-    Math,Cedar,Meets,25
-    Math,Cedar,Exceeds,7
-    """
-  with_files(input, () => {
-    expect run_command(command) == CommandResult {}
-    expect read_file("why.txt") == """
-      PRIVATE. This gives the hidden counts, so don't publish it.
-      SHA-256 of the tables: d9c4f1138ba0a5740dc8baf045d4a6d034ab57a13dcd6ae0e769820cbc79dda9
-
-      Reading
-        Compared with the old writer: 3 more stars, and no other change.
-        Small counts:
-          Alder / Below = 3
-        Alder / Below is the only small count in its row. Hidden to protect it:
-          Alder / Meets = 40
-          Birch / Meets = 20
-          Birch / Below = 12
-
-      Math
-        Compared with the old writer: 3 more stars, and no other change.
-        Small counts:
-          Alder / Below = 3
-        Alder / Below is the only small count in its row. Hidden to protect it:
-          Alder / Exceeds = 40
-          Cedar / Exceeds = 7
-          Cedar / Below = 6
-
-      """
-  })
-}
-
-test "a run that fails doesn't ask for its warnings to be read" with scenarios {
-  with_files(district_and_region, () => {
-    expect run_command("counts.csv --out no/tables.txt --explanation why.txt")
-      == refused(3, `"no/tables.txt": no such file or folder`)
-  })
-}
-
-const two_subjects = """
-  table,school,category,count
-  Reading,Alder,Below,3
-  Reading,Alder,Meets,40
-  Reading,Birch,Below,30
-  Reading,Birch,Meets,0
-  Reading,Cedar,Below,0
-  Reading,Cedar,Meets,20
-  Maths,Alder,Below,20
-  Maths,Alder,Meets,23
-  Maths,Birch,Below,10
-  Maths,Birch,Meets,20
-  Maths,Cedar,Below,10
-  Maths,Cedar,Meets,10
-  """
-
-test "a run that hides a total asks for its warning to be read" with scenarios {
-  with_files(two_subjects, () => {
-    expect run_command(command) == warned
-    expect read_file("tables.txt") == """
-      Reading
-      School      Below      Meets      Total
-      ------  ---------  ---------  ---------
-      Alder           *         40          *
-      Birch           *          0          *
-      Cedar           0         20         20
-      ------  ---------  ---------  ---------
-      Total          33         60         93
-      * Not shown, to protect small groups.
-
-      Maths
-      School      Below      Meets      Total
-      ------  ---------  ---------  ---------
-      Alder          20         23         43
-      Birch          10         20         30
-      Cedar          10         10         20
-      ------  ---------  ---------  ---------
-      Total          40         53         93
-      * Not shown, to protect small groups.
-
-      """
-  })
-}
-
-test "a name that looks like a warning isn't one" with scenarios {
-  with_files(counts_csv.replace("Alder", "Warning: Alder"), () => {
-    expect run_command(command) == CommandResult {}
-  })
-}
-
-fn draw_count(edit rng: random.Rng) -> Count { Group.all[rng.below(Group.all.size)].count }
-
-// Four schools' counts in three categories. The first category and the first school may be sums.
-fn draw_schools(edit rng: random.Rng) -> List<List<Count>> {
-  var rows = List.filled_by(4, _ => List.filled_by(3, _ => draw_count(edit rng)))
-  if rng.below(2) == 0 {
-    for edit row in rows { row[0] = row[1] + row[2] }
-  }
-
-  if rng.below(2) == 0 {
-    last = rng.between(1, 3)
-    rows[0] = List.filled_by(3, c => Count(rows[1..last + 1].sum(row => row[c])))
-  }
-
-  rows
-}
-
-// Takes some of the `known` schools, in any order. Now and then it changes a name or a count, drops
-// a category or puts the counts under the wrong ones, to make a row that's only nearly the same.
-fn draw_table(edit rng: random.Rng, title: Text, known: [List<Count>]) -> Table {
-  var rows: List<Int> = [0, 1, 2, 3], columns: List<Int> = [0, 1, 2]
-  rng.shuffle(edit rows)
-  rng.shuffle(edit columns)
-  rows.truncate(rng.between(1, 4))
-  if rng.below(8) == 0 { columns.truncate(rng.between(1, 2)) }
-
-  var schools = rows.map(r => "S{r}"), categories = columns.map(c => "c{c}")
-  var cells = rows.map(r => columns.map(c => known[r][c]))
-  match rng.below(10) {
-    0 => schools[0] = "Other"
-    1 => categories[0] = "other"
-    2 => cells[0][0] += 1
-    3 => cells[0].reverse()
-    else => {}
-  }
-
-  Table.of(Names { title, schools, categories }, cells) else panic("a test's totals fit")
-}
-
-fn csv_of(tables: [Table]) -> Text {
-  var text = "table,school,category,count\n"
-  for drawn in tables {
-    for r, school in drawn.names.schools {
-      for c, category in drawn.names.categories {
-        text.add("{drawn.names.title},{school},{category},{drawn.figures[r][c]}\n")
-      }
-    }
-  }
-
-  text
-}
-
-test "a run warns of just what a proofreader would, and says so once" (seed: u64) with scenarios {
-  set_time_limit(120s)
-  var rng = random.new(seed)
-  known = draw_schools(edit rng)
-  tables = List.filled_by(rng.between(1, 12), at => draw_table(edit rng, "T{at}", known))
-  with_files(csv_of(tables), () => {
-    result = run_command(command)
-    owed = proofreader.warnings(tables, read_file("tables.txt") else "")
-    why = read_file("why.txt") else ""
-    for at, section in why.split_text("\n\n").list()[1..] {
-      lines = section.lines().map(line => copy line)
-      first = lines.find_where(line => line.contains("Warning") and not line.contains("a total"))
-      expect lines[(first else lines.size)..] == owed[at]
-    }
-
-    expect result == result_for(why)
-  })
-}
-
-test "a category that's the sum of the others is warned of" with scenarios {
-  input = """
-    table,school,category,count
-    Reading,Alder,Girls,3
-    Reading,Alder,Boys,40
-    Reading,Alder,All students,43
-    Reading,Birch,Girls,12
-    Reading,Birch,Boys,55
-    Reading,Birch,All students,67
-    """
-  with_files(input, () => {
-    expect run_command(command) == warned
-    expect read_file("why.txt") == """
-      PRIVATE. This gives the hidden counts, so don't publish it.
-      SHA-256 of the tables: 7247ef0c2dd3a4a8f11b66e7d2839f8a49fc2a804abfb4e760b0cc8485bbbe73
-
-      Reading
-        Compared with the old writer: 3 more stars, and no other change.
-        Small counts:
-          Alder / Girls = 3
-        Alder / Girls is the only small count in its row. Hidden to protect it:
-          Alder / Boys = 40
-          Birch / Boys = 55
-          Birch / Girls = 12
-        Warning: All students is the sum of the other categories, so students may be counted twice.
-
-      """
-  })
-}
-
-test "sums are warned of even if nothing is hidden, and the category's comes first" with scenarios {
-  input = """
-    table,school,category,count
-    Reading,District,All,115
-    Reading,District,Girls,20
-    Reading,District,Boys,95
-    Reading,Alder,All,48
-    Reading,Alder,Girls,8
-    Reading,Alder,Boys,40
-    Reading,Birch,All,67
-    Reading,Birch,Girls,12
-    Reading,Birch,Boys,55
-    """
-  with_files(input, () => {
-    expect run_command(command) == warned
-    expect read_file("why.txt") == """
-      PRIVATE. This gives the hidden counts, so don't publish it.
-      SHA-256 of the tables: 57220d327a49aa878d1cfd3a10d3777ab85119b68ba2baaf72b50c29d5cb6e76
-
-      Reading
-        Compared with the old writer: the same bytes.
-        Nothing is hidden.
-        Warning: All is the sum of the other categories, so students may be counted twice.
-        Warning: District is the sum of the other schools, so students may be counted twice.
-
-      """
-  })
-}
-
-test "one school, an even split and a near miss aren't taken for sums" with scenarios {
-  input = """
-    table,school,category,count
-    One school,Alder,Below,10
-    One school,Alder,Meets,20
-    One school,Alder,Exceeds,30
-    Even split,Birch,Below,0
-    Even split,Birch,Meets,12
-    Even split,Birch,Exceeds,12
-    Even split,Cedar,Below,0
-    Even split,Cedar,Meets,7
-    Even split,Cedar,Exceeds,7
-    Near miss,Elm,Below,10
-    Near miss,Elm,Meets,20
-    Near miss,Elm,Exceeds,30
-    Near miss,Fir,Below,5
-    Near miss,Fir,Meets,6
-    Near miss,Fir,Exceeds,12
-    """
-  with_files(input, () => {
-    expect run_command(command) == CommandResult {}
-    expect read_file("why.txt") == """
-      PRIVATE. This gives the hidden counts, so don't publish it.
-      SHA-256 of the tables: 5f174a35c7d6ef01af9e961c4594eeaa9df1f63ebb943e89191520dd244fa83b
-
-      One school
-        Compared with the old writer: the same bytes.
-        Nothing is hidden.
-
-      Even split
-        Compared with the old writer: the same bytes.
-        Nothing is hidden.
-
-      Near miss
-        Compared with the old writer: the same bytes.
-        Nothing is hidden.
-
-      """
   })
 }
 
@@ -1091,29 +692,6 @@ test "neither output can be saved over the sums" with scenarios {
       == refused(2, "SUMS, --out and --explanation have to be three different files")
     expect read_file("sums.csv") == sums_by_sex and read_file("a") is none
   })
-}
-
-fn sums_csv_of(release: Release) -> Text {
-  var text = "table,by,part\n"
-  for s, sum in release.sums {
-    for part in sum.parts { text.add("T{sum.whole},way {s},T{part}\n") }
-  }
-
-  text
-}
-
-// The stars in the tables' texts. Every name has to be one word.
-fn stars_in(texts: [Str]) -> List<Spot> {
-  var stars = List<Spot>()
-  for t, text in texts {
-    for r, row in text.lines()[3..].filter(line => line.starts_with("S") or line.starts_with("T")) {
-      for c, field in row.words().list()[1..] {
-        if field == "*" { stars.push((t, r, c)) }
-      }
-    }
-  }
-
-  stars
 }
 
 fn name_of(release: Release, star: Spot) -> Text {
