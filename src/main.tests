@@ -122,6 +122,40 @@ test "the tables and the explanation are saved" with scenarios {
   })
 }
 
+test "stars that come in pairs get more if they have only one value" with scenarios {
+  input = """
+    table,school,category,count
+    Science,Alder,Below,1
+    Science,Alder,Meets,1
+    Science,Alder,Exceeds,25
+    Science,Birch,Below,2
+    Science,Birch,Meets,4
+    Science,Birch,Exceeds,30
+    Science,Cedar,Below,8
+    Science,Cedar,Meets,9
+    Science,Cedar,Exceeds,10
+    """
+  with_files(input, () => {
+    expect run_command(command) == CommandResult {}
+    expect read_file("why.txt") == """
+      PRIVATE. This gives the hidden counts, so don't publish it.
+      SHA-256 of the tables: 016aeec5f86cb192c3bff9ed5587eef942218f2e1dff837f9a91b3ef39f89810
+
+      Science
+        Compared with the old writer: 2 more stars, and no other change.
+        Small counts:
+          Alder / Below = 1
+          Alder / Meets = 1
+          Birch / Below = 2
+          Birch / Meets = 4
+        Alder / Below has only one value that fits the totals. Hidden to protect it:
+          Alder / Exceeds = 25
+          Birch / Exceeds = 30
+
+      """
+  })
+}
+
 test "the percents are saved, and the other files stay the same" with scenarios {
   with_files(() => {
     expect run_command(with_percents) == CommandResult {}

@@ -70,6 +70,33 @@ test "a failure of the CSV reader or the old writer quotes no count" with scenar
   })
 }
 
+test "a spreadsheet's export is read, with its columns in any order" with scenarios {
+  lines = """
+    count,category,year,school,table
+    2,Below,2026,"Sainte-Thérèse",Reading
+    3,Approaching,2026,"Sainte-Thérèse",Reading
+    120,Meets or exceeds,2026,"Sainte-Thérèse",Reading
+    4,Below,2026,"Oak, Upper",Reading
+    2,Approaching,2026,"Oak, Upper",Reading
+    0,Meets or exceeds,2026,"Oak, Upper",Reading
+
+    """
+  with_files("\u{FEFF}" + lines.replace("\n", "\r\n"), () => {
+    expect run_command(command) == CommandResult {}
+    expect read_file("tables.txt") == """
+      Reading
+      School              Below  Approaching  Meets or exceeds      Total
+      --------------  ---------  -----------  ----------------  ---------
+      Sainte-Thérèse          *            *               120        125
+      Oak, Upper              *            *                 0          6
+      --------------  ---------  -----------  ----------------  ---------
+      Total                   6            5               120        131
+      * Not shown, to protect small groups.
+
+      """
+  })
+}
+
 test "a long note doesn't stop the run" with scenarios {
   input = """
     table,school,category,count,note

@@ -387,6 +387,191 @@ test "a district of one school can't be found from its region's totals" with sce
   })
 }
 
+test "two tables can each be the other's sum" with scenarios {
+  counted = """
+    table,school,category,count
+    District,Alder,Below,3
+    District,Alder,Meets,40
+    District,Birch,Below,12
+    District,Birch,Meets,55
+    County,Alder,Below,3
+    County,Alder,Meets,40
+    County,Birch,Below,12
+    County,Birch,Meets,55
+    """
+  summed = """
+    table,by,part
+    District,area,County
+    County,area,District
+    """
+  with_files(counted, summed, () => {
+    expect run_command(with_sums) == CommandResult {}
+    expect read_file("tables.txt") == """
+      District
+      School      Below      Meets      Total
+      ------  ---------  ---------  ---------
+      Alder           *          *         43
+      Birch           *          *         67
+      ------  ---------  ---------  ---------
+      Total          15         95        110
+      * Not shown, to protect small groups.
+
+      County
+      School      Below      Meets      Total
+      ------  ---------  ---------  ---------
+      Alder           *          *         43
+      Birch           *          *         67
+      ------  ---------  ---------  ---------
+      Total          15         95        110
+      * Not shown, to protect small groups.
+
+      """
+  })
+}
+
+test "where sums cross, the districts' Total rows give way to the state's" with scenarios {
+  counted = """
+    table,school,category,count
+    State All,Alder,Below,12
+    State All,Alder,Meets,78
+    State All,Birch,Below,26
+    State All,Birch,Meets,105
+    State All,Cedar,Below,46
+    State All,Cedar,Meets,202
+    State Girls,Alder,Below,3
+    State Girls,Alder,Meets,40
+    State Girls,Birch,Below,12
+    State Girls,Birch,Meets,55
+    State Girls,Cedar,Below,21
+    State Girls,Cedar,Meets,104
+    State Boys,Alder,Below,9
+    State Boys,Alder,Meets,38
+    State Boys,Birch,Below,14
+    State Boys,Birch,Meets,50
+    State Boys,Cedar,Below,25
+    State Boys,Cedar,Meets,98
+    Island All,Alder,Below,12
+    Island All,Alder,Meets,78
+    Island Girls,Alder,Below,3
+    Island Girls,Alder,Meets,40
+    Island Boys,Alder,Below,9
+    Island Boys,Alder,Meets,38
+    North All,Birch,Below,26
+    North All,Birch,Meets,105
+    North All,Cedar,Below,46
+    North All,Cedar,Meets,202
+    North Girls,Birch,Below,12
+    North Girls,Birch,Meets,55
+    North Girls,Cedar,Below,21
+    North Girls,Cedar,Meets,104
+    North Boys,Birch,Below,14
+    North Boys,Birch,Meets,50
+    North Boys,Cedar,Below,25
+    North Boys,Cedar,Meets,98
+    """
+  summed = """
+    table,by,part
+    State All,sex,State Girls
+    State All,sex,State Boys
+    Island All,sex,Island Girls
+    Island All,sex,Island Boys
+    North All,sex,North Girls
+    North All,sex,North Boys
+    State All,district,Island All
+    State All,district,North All
+    State Girls,district,Island Girls
+    State Girls,district,North Girls
+    State Boys,district,Island Boys
+    State Boys,district,North Boys
+    """
+  with_files(counted, summed, () => {
+    expect run_command(with_sums) == warned
+    expect read_file("tables.txt") == """
+      State All
+      School      Below      Meets      Total
+      ------  ---------  ---------  ---------
+      Alder          12         78         90
+      Birch          26        105        131
+      Cedar          46        202        248
+      ------  ---------  ---------  ---------
+      Total          84        385        469
+      * Not shown, to protect small groups.
+
+      State Girls
+      School      Below      Meets      Total
+      ------  ---------  ---------  ---------
+      Alder           *          *         43
+      Birch           *          *         67
+      Cedar          21        104        125
+      ------  ---------  ---------  ---------
+      Total          36        199        235
+      * Not shown, to protect small groups.
+
+      State Boys
+      School      Below      Meets      Total
+      ------  ---------  ---------  ---------
+      Alder           *          *         47
+      Birch           *          *         64
+      Cedar          25         98        123
+      ------  ---------  ---------  ---------
+      Total          48        186        234
+      * Not shown, to protect small groups.
+
+      Island All
+      School      Below      Meets      Total
+      ------  ---------  ---------  ---------
+      Alder          12         78         90
+      ------  ---------  ---------  ---------
+      Total          12         78         90
+      * Not shown, to protect small groups.
+
+      Island Girls
+      School      Below      Meets      Total
+      ------  ---------  ---------  ---------
+      Alder           *          *         43
+      ------  ---------  ---------  ---------
+      Total           *          *         43
+      * Not shown, to protect small groups.
+
+      Island Boys
+      School      Below      Meets      Total
+      ------  ---------  ---------  ---------
+      Alder           *          *         47
+      ------  ---------  ---------  ---------
+      Total           *          *         47
+      * Not shown, to protect small groups.
+
+      North All
+      School      Below      Meets      Total
+      ------  ---------  ---------  ---------
+      Birch          26        105        131
+      Cedar          46        202        248
+      ------  ---------  ---------  ---------
+      Total          72        307        379
+      * Not shown, to protect small groups.
+
+      North Girls
+      School      Below      Meets      Total
+      ------  ---------  ---------  ---------
+      Birch           *          *         67
+      Cedar          21        104        125
+      ------  ---------  ---------  ---------
+      Total           *          *        192
+      * Not shown, to protect small groups.
+
+      North Boys
+      School      Below      Meets      Total
+      ------  ---------  ---------  ---------
+      Birch           *          *         64
+      Cedar          25         98        123
+      ------  ---------  ---------  ---------
+      Total           *          *        187
+      * Not shown, to protect small groups.
+
+      """
+  })
+}
+
 fn name_of(release: Release, star: Spot) -> Text {
   names = release.tables[star.0].names
   "{names.rows()[star.1]} / {names.columns()[star.2]}"
