@@ -15,6 +15,8 @@ import ./protection { Protected }
 import ./source
 import ./sums { Sum }
 
+part roles
+
 // The file of tables only ever gets text that has passed the comparison with the old writer.
 claim before save_tables(_, saved) { comparison.compare(new_text: saved) returned _ }
 
@@ -44,7 +46,9 @@ claim before comparison.compare(counts_csv, _, _) {
 
 // The tables are saved at --out, and only once their own explanation has been saved.
 claim before save_tables(path, _) {
-  any cli.read<Options>(_, _, _, _, _) returned options { path == options.out.path() }
+  any cli.read<Options>(_, _, _, _, _) returned options {
+    path == options.out.path() and were_compared(options) and refuse_links(options) returned _
+  }
 }
 
 claim before save_tables(_, saved) {
@@ -65,20 +69,13 @@ claim before explanation.text(tables, _, warnings, _, _) {
   any overlap.warnings(searched) returned found { searched == tables and found == warnings }
 }
 
-// The explanation is saved at --explanation, and only once that's been found not to be --out.
+// The explanation is saved at --explanation. That file is made empty, or gets its text once it's
+// been found not to be a link to another output.
 claim before io.save_private(path, saved) {
   any cli.read<Options>(_, _, _, _, _) returned options {
     path == options.explanation.path()
-      and (saved.is_empty() or refuse_linked_outputs(options.out.path(), path) returned _)
-  }
-}
-
-// Nor may it be --percents.
-claim before io.save_private(path, saved) {
-  any cli.read<Options>(_, _, _, _, _) returned options {
-    if options.percents is some(file) {
-      saved.is_empty() or refuse_linked_percents(file.path(), options.out.path(), path) returned _
-    }
+      and were_compared(options)
+      and (saved.is_empty() or refuse_links(options) returned _)
   }
 }
 
@@ -88,15 +85,10 @@ claim before save_percents(path, saved) {
   any cli.read<Options>(_, _, _, _, _) returned options {
     options.percents is some(file)
       and path == file.path()
-      and refuse_shared_percents(options) returned _
+      and were_compared(options)
+      and (saved.is_empty() or refuse_links(options) returned _)
       and any comparison.compare(_, tables, _) returned _ {
-        saved.is_empty()
-          or (saved == percents.document(tables.map(done => done.public))
-            and refuse_linked_percents(
-              path,
-              options.out.path(),
-              options.explanation.path(),
-            ) returned _)
+        saved.is_empty() or saved == percents.document(tables.map(done => done.public))
       }
   }
 }
@@ -157,21 +149,6 @@ table Stage | exit_code: u8 {
 data Failure { stage: Stage, message: Text }
 
 const notice: LogLine = "school-results: read the warnings in the explanation before you publish"
-const shared_file = "COUNTS, --out and --explanation have to be three different files"
-const shared_sums = "SUMS, --out and --explanation have to be three different files"
-const shared_percents = "--percents and each other input or output have to be different files"
-
-// `is_within` also compares files that don't exist yet.
-fn is_same_place(one: Path, other: Path) -> Bool {
-  io.is_same_file(one, other) or (io.is_within(one, other) and io.is_within(other, one))
-}
-
-// Otherwise the counts could be lost, or the explanation could be published as the tables.
-fn refuse_shared_files(input: Path, out: Path, private: Path) {
-  if is_same_place(input, out) or is_same_place(input, private) or is_same_place(out, private) {
-    fail Failure { stage: :reading, message: shared_file }
-  }
-}
 
 // Returns no sums if the option isn't given.
 fn read_sums(options: Options, sources: [Table]) -> List<Sum> {
@@ -179,31 +156,18 @@ fn read_sums(options: Options, sources: [Table]) -> List<Sum> {
     every sum in result { sum.adds_up(sources) }
   }
 
-  // They're the sums in that file, which is neither of the outputs.
+  // They're the sums in that file.
   claim if succeeds and options.sums is some(named) {
-    is_same_place(named.path(), options.out.path()) returned false
-      and is_same_place(named.path(), options.explanation.path()) returned false
-      and any io.read_text(path, _) returned text {
-        path == named.path()
-          and any source.read_sums(parsed, _) returned found { parsed == text and found == result }
-      }
+    any io.read_text(path, _) returned text {
+      path == named.path()
+        and any source.read_sums(parsed, _) returned found { parsed == text and found == result }
+    }
   }
 
   claim if options.sums is none { succeeds and result.is_empty() }
 
   file = options.sums else return []
-  sums_csv = {
-    input = file.path()
-    if is_same_place(input, options.out.path())
-        or is_same_place(input, options.explanation.path()) {
-      fail Failure { stage: :reading, message: shared_sums }
-    }
-
-    io.read_text(input)
-  } catch io.Error(e) {
-    fail Failure { stage: :reading, message: "{e}" }
-  }
-
+  sums_csv = io.read_text(file.path()) catch e { fail Failure { stage: :reading, message: "{e}" } }
   source.read_sums(sums_csv, sources) catch e {
     fail Failure { stage: :reading, message: "{file.text()}: {e.message}" }
   }
@@ -222,54 +186,24 @@ fn refuse_formulas(options: Options, sources: [Table]) {
   }
 }
 
-// The other files have been looked up by now, so a path that fails here is one that can't be saved.
-// Of two outputs, the one that's saved later is looked up first. Otherwise another run could
-// replace both in between, and the second could get the first's old inode and be taken for it.
-fn refuse_shared_percents(options: Options) {
-  claim if succeeds and options.percents is some(named) {
-    is_same_place(named.path(), options.counts.path()) returned false
-      and if options.sums is some(summed) {
-        is_same_place(named.path(), summed.path()) returned false
-      }
+data Inputs { counts_csv: Text, sources: List<Table>, given: List<Sum> }
+
+// Of two mistakes, the one that comes first here is reported.
+fn read_inputs(options: Options) -> Inputs {
+  refuse_shared(options, :required)
+  counts_csv = io.read_text(options.counts.path()) catch e {
+    fail Failure { stage: :reading, message: "{e}" }
   }
 
-  file = options.percents else return
-  path = file.path()
-  if is_same_place(path, options.counts.path())
-      or (options.sums is some(summed) and is_same_place(path, summed.path()))
-      or is_same_place(options.out.path(), path)
-      or is_same_place(path, options.explanation.path()) {
-    fail Failure { stage: :reading, message: shared_percents }
-  }
-}
-
-// If one name is a link to the other, which is missing, that only shows once the file is there. So
-// it's made empty first, and a failure at any point leaves nothing private under the public name.
-fn refuse_linked_outputs(out: Path, private: Path) {
-  claim before io.is_same_file(_, _) {
-    io.stat(private) returned some(_) or io.save_private(private, _) returned _
+  sources = source.read_tables(counts_csv) catch e {
+    fail Failure { stage: :reading, message: "{options.counts.text()}: {e.message}" }
   }
 
-  claim if succeeds { io.is_same_file(out, private) returned false }
-
-  if io.stat(private) is none { io.save_private(private, "") }
-  if io.is_same_file(out, private) { fail Failure { stage: :reading, message: shared_file } }
-}
-
-// Likewise for a link between the percents and either other output.
-fn refuse_linked_percents(path: Path, out: Path, private: Path) {
-  claim before io.is_same_file(_, _) {
-    io.stat(path) returned some(_) or save_percents(path, _) returned _
-  }
-
-  claim if succeeds {
-    io.is_same_file(out, path) returned false and io.is_same_file(path, private) returned false
-  }
-
-  if io.stat(path) is none { save_percents(path, "") }
-  if io.is_same_file(out, path) or io.is_same_file(path, private) {
-    fail Failure { stage: :reading, message: shared_percents }
-  }
+  refuse_formulas(options, sources)
+  refuse_shared(options, :sums)
+  given = read_sums(options, sources)
+  refuse_shared(options, :percents)
+  Inputs { counts_csv, sources, given }
 }
 
 // These two have names so that the claims above can tell the public files apart.
@@ -290,40 +224,20 @@ fn save_percents(path: Path, text: Str) {
 // The explanation goes first and the tables last, so that there are never new tables without the
 // other files.
 fn save(options: Options, tables: [Protected], published: Str, explained: Str) {
-  (out, private) = (options.out.path(), options.explanation.path())
-  refuse_linked_outputs(out, private)
-  if options.percents is some(file) { refuse_linked_percents(file.path(), out, private) }
-
-  io.save_private(private, explained)
+  refuse_links(options)
+  io.save_private(options.explanation.path(), explained)
   if options.percents is some(file) {
     save_percents(file.path(), percents.document(tables.map(done => done.public)))
   }
 
-  save_tables(out, published)
+  save_tables(options.out.path(), published)
 }
 
 // Returns whether the explanation has a warning.
 fn run(options: Options) -> Bool {
   claim if succeeds { save_tables returned _ }
 
-  (input, out, private) = (options.counts.path(), options.out.path(), options.explanation.path())
-  counts_csv = {
-    refuse_shared_files(input, out, private)
-    io.read_text(input)
-  } catch io.Error(e) {
-    fail Failure { stage: :reading, message: "{e}" }
-  }
-
-  sources = source.read_tables(counts_csv) catch e {
-    fail Failure { stage: :reading, message: "{options.counts.text()}: {e.message}" }
-  }
-
-  refuse_formulas(options, sources)
-  given = read_sums(options, sources)
-  refuse_shared_percents(options) catch io.Error(e) {
-    fail Failure { stage: :saving, message: "{e}" }
-  }
-
+  Inputs { counts_csv, sources, given } = read_inputs(options)
   tables = protection.protect_all(sources, given)
   published = layout.document(tables.map(done => layout.table_text(done.public)))
   outcomes = comparison.compare(counts_csv, tables, published) catch e {
