@@ -17,112 +17,6 @@ import ./sums { Sum }
 
 part roles
 
-// The file of tables only ever gets text that has passed the comparison with the old writer.
-claim before save_tables(_, saved) { comparison.compare(new_text: saved) returned _ }
-
-// That text is made from the public sheets alone.
-claim before comparison.compare(_, tables, text) {
-  text == layout.document(tables.map(done => layout.table_text(done.public)))
-}
-
-// Nobody can work out a star from those tables and the sums that were read.
-claim before comparison.compare(_, tables, _) {
-  any read_sums(_, sources) returned given {
-    protection.are_safe_together(tables, given)
-      and any protection.protect_all(counted, summed) returned protected {
-        counted == sources and summed == given and protected == tables
-      }
-  }
-}
-
-claim before read_sums(options, _) { cli.read<Options>(_, _, _, _, _) returned options }
-
-// The old writer is given the text of the COUNTS file.
-claim before comparison.compare(counts_csv, _, _) {
-  any cli.read<Options>(_, _, _, _, _) returned options {
-    any io.read_text(path, _) returned text { path == options.counts.path() and text == counts_csv }
-  }
-}
-
-// The tables are saved at --out, and only once their own explanation has been saved.
-claim before save_tables(path, _) {
-  any cli.read<Options>(_, _, _, _, _) returned options {
-    path == options.out.path() and were_compared(options) and refuse_links(options) returned _
-  }
-}
-
-claim before save_tables(_, saved) {
-  any explanation.text(_, _, _, published, _) returned explained {
-    published == saved and any io.save_private(_, kept) returned _ { kept == explained.bytes }
-  }
-}
-
-// The explanation is of the tables that were compared.
-claim before explanation.text(tables, outcomes, _, published, _) {
-  any comparison.compare(_, compared, text) returned found {
-    compared == tables and text == published and found == outcomes
-  }
-}
-
-// It's given the warnings that were found in those tables.
-claim before explanation.text(tables, _, warnings, _, _) {
-  any overlap.warnings(searched) returned found { searched == tables and found == warnings }
-}
-
-// The explanation is saved at --explanation. That file is made empty, or gets its text once it's
-// been found not to be a link to another output.
-claim before io.save_private(path, saved) {
-  any cli.read<Options>(_, _, _, _, _) returned options {
-    path == options.explanation.path()
-      and were_compared(options)
-      and (saved.is_empty() or refuse_links(options) returned _)
-  }
-}
-
-// The percents are saved at --percents, and only after the comparison. That file is made empty, or
-// gets the percents of the sheets that were compared once it's been found not to be another file.
-claim before save_percents(path, saved) {
-  any cli.read<Options>(_, _, _, _, _) returned options {
-    options.percents is some(file)
-      and path == file.path()
-      and were_compared(options)
-      and (saved.is_empty() or refuse_links(options) returned _)
-      and any comparison.compare(_, tables, _) returned _ {
-        saved.is_empty() or saved == percents.document(tables.map(done => done.public))
-      }
-  }
-}
-
-// No name in them could be run by a spreadsheet.
-claim before percents.document(sheets) {
-  every public in sheets { not percents.has_formula(public.names) }
-}
-
-// If they were asked for, no tables are saved without them.
-claim before save_tables(_, _) {
-  any cli.read<Options>(_, _, _, _, _) returned options {
-    options.percents is none or any comparison.compare(_, tables, _) returned _ {
-      any save_percents(_, saved) returned _ {
-        saved == percents.document(tables.map(done => done.public))
-      }
-    }
-  }
-}
-
-// Nothing else writes a file.
-claim never uses files except [files.read, io.save, io.save_private]
-claim never uses io.save except [save_tables, save_percents]
-
-// Nothing is printed but the help and one message, so no other code can show a count.
-claim never uses Stdout except [cli.read, cli.report]
-claim never uses Log except [cli.report, io.report]
-claim before io.report(_, _) { not io.report called }
-
-// The only message of a run that succeeds has fixed words, and comes after the tables are saved.
-claim before io.report(code, message) {
-  if code == 0 { save_tables returned _ and message == notice }
-}
-
 // Writes tables of student counts, with small groups hidden.
 data Options {
   counts: cli.File,       // a CSV file with the columns table, school, category and count
@@ -206,7 +100,7 @@ fn read_inputs(options: Options) -> Inputs {
   Inputs { counts_csv, sources, given }
 }
 
-// These two have names so that the claims above can tell the public files apart.
+// These two have names so that the claims below can tell the public files apart.
 fn save_tables(path: Path, text: Str) {
   claim before io.save(to, saved, _) { to == path and saved == text.bytes }
   claim succeeds == io.save returned _
@@ -272,4 +166,114 @@ fn main() -> u8 {
 
   if not has_warning { return 0 }
   io.report(0, notice)
+}
+
+// The claims from here on are about a whole run. They follow it from what's read to what's printed.
+
+// The sums are read for the options that were given.
+claim before read_sums(options, _) { cli.read<Options>(_, _, _, _, _) returned options }
+
+// The old writer is given the text of the COUNTS file.
+claim before comparison.compare(counts_csv, _, _) {
+  any cli.read<Options>(_, _, _, _, _) returned options {
+    any io.read_text(path, _) returned text { path == options.counts.path() and text == counts_csv }
+  }
+}
+
+// Nobody can work out a star from the tables that are compared and the sums that were read.
+claim before comparison.compare(_, tables, _) {
+  any read_sums(_, sources) returned given {
+    protection.are_safe_together(tables, given)
+      and any protection.protect_all(counted, summed) returned protected {
+        counted == sources and summed == given and protected == tables
+      }
+  }
+}
+
+// The text that's compared is made from the public sheets alone.
+claim before comparison.compare(_, tables, text) {
+  text == layout.document(tables.map(done => layout.table_text(done.public)))
+}
+
+// The explanation is of the tables that were compared.
+claim before explanation.text(tables, outcomes, _, published, _) {
+  any comparison.compare(_, compared, text) returned found {
+    compared == tables and text == published and found == outcomes
+  }
+}
+
+// It's given the warnings that were found in those tables.
+claim before explanation.text(tables, _, warnings, _, _) {
+  any overlap.warnings(searched) returned found { searched == tables and found == warnings }
+}
+
+// The explanation is saved at --explanation. That file is made empty, or gets its text once it's
+// been found not to be another file.
+claim before io.save_private(path, saved) {
+  any cli.read<Options>(_, _, _, _, _) returned options {
+    path == options.explanation.path()
+      and were_compared(options)
+      and (saved.is_empty() or refuse_links(options) returned _)
+  }
+}
+
+// The percents are saved at --percents, and only after the comparison. That file is made empty, or
+// gets the percents of the sheets that were compared once it's been found not to be another file.
+claim before save_percents(path, saved) {
+  any cli.read<Options>(_, _, _, _, _) returned options {
+    options.percents is some(file)
+      and path == file.path()
+      and were_compared(options)
+      and (saved.is_empty() or refuse_links(options) returned _)
+      and any comparison.compare(_, tables, _) returned _ {
+        saved.is_empty() or saved == percents.document(tables.map(done => done.public))
+      }
+  }
+}
+
+// No name in them could be run by a spreadsheet.
+claim before percents.document(sheets) {
+  every public in sheets { not percents.has_formula(public.names) }
+}
+
+// The file of tables only ever gets text that has passed the comparison with the old writer.
+claim before save_tables(_, saved) { comparison.compare(new_text: saved) returned _ }
+
+// The tables are saved at --out, once that's been found not to be another file.
+claim before save_tables(path, _) {
+  any cli.read<Options>(_, _, _, _, _) returned options {
+    path == options.out.path() and were_compared(options) and refuse_links(options) returned _
+  }
+}
+
+// Their own explanation has been saved by then.
+claim before save_tables(_, saved) {
+  any explanation.text(_, _, _, published, _) returned explained {
+    published == saved and any io.save_private(_, kept) returned _ { kept == explained.bytes }
+  }
+}
+
+// If the percents were asked for, no tables are saved without them.
+claim before save_tables(_, _) {
+  any cli.read<Options>(_, _, _, _, _) returned options {
+    options.percents is none or any comparison.compare(_, tables, _) returned _ {
+      any save_percents(_, saved) returned _ {
+        saved == percents.document(tables.map(done => done.public))
+      }
+    }
+  }
+}
+
+// Nothing else writes a file.
+claim never uses files except [files.read, io.save, io.save_private]
+claim never uses io.save except [save_tables, save_percents]
+
+// Nothing is printed but the help and one message, so no other code can show a count.
+claim never uses Stdout except [cli.read, cli.report]
+claim never uses Log except [cli.report, io.report]
+claim before io.report(_, _) { not io.report called }
+
+// The only message of a run that succeeds has fixed words, and comes after the tables are saved.
+claim before io.report(code, message) {
+  if code == 0 { save_tables returned _ and message == notice }
 }
