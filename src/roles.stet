@@ -4,12 +4,21 @@ part of main
 type Role = counts | sums | out | explanation | percents
 
 // Returns none if the role's option isn't given.
-table path_of(options: Options, role: Role) -> Path? {
-  _ | :counts      => options.counts.path()
-  _ | :sums        => options.sums?.path()
-  _ | :out         => options.out.path()
-  _ | :explanation => options.explanation.path()
-  _ | :percents    => options.percents?.path()
+fn path_of(options: Options, role: Role) -> Path? {
+  // The claims below share this with the code, so a slip in it wouldn't show there.
+  claim if role is :counts { result == options.counts.path() }
+  claim if role is :sums { result == options.sums?.path() }
+  claim if role is :out { result == options.out.path() }
+  claim if role is :explanation { result == options.explanation.path() }
+  claim if role is :percents { result == options.percents?.path() }
+
+  match role {
+    :counts => options.counts.path()
+    :sums => options.sums?.path()
+    :out => options.out.path()
+    :explanation => options.explanation.path()
+    :percents => options.percents?.path()
+  }
 }
 
 const shared_required = "COUNTS, --out and --explanation have to be three different files"
@@ -33,7 +42,12 @@ table Round        | message: Str    | stage: Stage | is_for_links: Bool {
 table pairs_in(round: Round) -> List<(Role, Role)> {
   :required         => [(:counts, :out), (:counts, :explanation), (:out, :explanation)]
   :sums             => [(:sums, :out), (:sums, :explanation)]
-  :percents         => [(:percents, :counts), (:percents, :sums), (:out, :percents), (:percents, :explanation)]
+  :percents         => [
+    (:percents, :counts),
+    (:percents, :sums),
+    (:out, :percents),
+    (:percents, :explanation),
+  ]
   :explanation_link => [(:out, :explanation)]
   :percents_link    => [(:out, :percents), (:percents, :explanation)]
 }
