@@ -37,7 +37,6 @@ type Line =
   | reason(Cell, Leak)
   | joint_reason(star_table: Size, star: Cell)
   | star(Cell)
-  | total_warning
 
 fn star_lines(cells: [Cell]) -> List<Line> {
   claim every cell: Cell { result.count_of(:star(cell)) == cells.count_of(cell) }
@@ -48,9 +47,6 @@ fn star_lines(cells: [Cell]) -> List<Line> {
 fn lines(done: Protected) -> List<Line> {
   // Every star has one line, and no visible cell has any.
   claim every cell: Cell { result.count_of(:star(cell)) == Int(done.public.hides(cell)) }
-
-  // There's a warning exactly when a total is hidden.
-  claim result.has(:total_warning) == done.public.hides_total()
 
   source = done.source
   small = source.small_cells()
@@ -73,7 +69,6 @@ fn lines(done: Protected) -> List<Line> {
   var listed: List<Line> = if small.is_empty() { [] } else { [:small_counts] }
   listed.append(star_lines(small))
   for at, cover in done.covers {
-    invariant not listed.has(:total_warning)
     invariant every cell: Cell {
       listed.count_of(:star(cell))
         == small.count_of(cell) + protection.further_cells(done.covers[..at]).count_of(cell)
@@ -87,7 +82,6 @@ fn lines(done: Protected) -> List<Line> {
     listed.append(star_lines(cover.extra))
   }
 
-  if hidden.any(cell => source.is_total(cell)) { listed.push(:total_warning) }
   listed
 }
 
@@ -106,13 +100,13 @@ fn line_text(source: Table, line: Line, tables: [Protected]) -> Text {
       "  Hidden to protect {cell_name(home, star)} in {home.names.title}:\n"
     }
     :star(cell) => "    {cell_name(source, cell)} = {source.at(cell)}\n"
-    :total_warning => "  Warning: a total is hidden. Check that no other table gives it away.\n"
   }
 }
 
 fn warning_text(warning: Warning) -> Text {
   risk = "so students may be counted twice"
   match warning {
+    :hidden_total => "  Warning: a total is hidden. Check that no other table gives it away.\n"
     :summed_category(name) => "  Warning: {name} is the sum of the other categories, {risk}.\n"
     :summed_school(name) => "  Warning: {name} is the sum of the other schools, {risk}.\n"
     :shown_elsewhere(school, column, title) => {
@@ -140,15 +134,6 @@ fn table_text(
     + made_by.map(sum => sum_text(sum, tables)).join("")
     + lines(done).map(line => line_text(source, line, tables)).join("")
     + warnings.map(warning => warning_text(warning)).join("")
-}
-
-// Whether the explanation of these tables has a warning of any kind.
-pub fn has_warning(tables: [Protected], warnings: [List<Warning>]) -> Bool {
-  claim result
-    == ((any found in warnings { found.size > 0 })
-      or any done in tables { done.public.hides_total() })
-
-  warnings.any(found => not found.is_empty()) or tables.any(done => lines(done).has(:total_warning))
 }
 
 // The checksum shows whether an explanation belongs to a given file of tables.

@@ -5,7 +5,7 @@ import ./protection { protect }
 
 fn text_alone(rows: List<List<Count>>, outcome: Outcome) -> Text {
   done = protect(table_of(rows))
-  table_text(done, outcome, warnings: [], made_by: [], tables: [done])
+  table_text(done, outcome, overlap.warnings([done])[0], made_by: [], tables: [done])
 }
 
 test "a hidden total comes with a warning" {
@@ -64,12 +64,12 @@ fn lines_owed(published: Str, source: Table) -> List<Text> {
 
 type Groups = List<[[Group; 3]; 3]> where 1 <= it.size <= 3
 
-test "the text has each published star once, with its count, and any warning" (groups: Groups) {
+test "the text has each published star once, with its count, and a hidden total" (groups: Groups) {
   tables = groups.map(rows => protect(table_of(rows.map(row => row.map(group => group.count)))))
   published = tables.map(done => layout.table_text(done.public))
   outcomes = tables.map(_ => Outcome.same_bytes)
-  explained =
-    text(tables, outcomes, tables.map(_ => List<Warning>()), layout.document(published), [])
+  warnings = overlap.warnings(tables).map(found => found.filter(one => one is :hidden_total))
+  explained = text(tables, outcomes, warnings, layout.document(published), [])
   sections = explained.split_text("\n\n").list()
   expect sections.size == tables.size + 1
   for at, done in tables {

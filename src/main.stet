@@ -144,16 +144,14 @@ fn run(options: Options) -> Bool {
     fail Failure { stage: :saving, message: "{e}" }
   }
 
-  explanation.has_warning(tables, warnings)
+  warnings.any(found => not found.is_empty())
 }
 
 fn main() -> u8 {
   // A run that saves its tables exits with 0, and speaks exactly if one of them has a warning.
   claim not save_tables returned _ or result == 0
-  claim not save_tables returned _ or any overlap.warnings(tables) returned found {
-    (io.report called)
-      == ((any warnings in found { warnings.size > 0 })
-        or any done in tables { done.public.hides_total() })
+  claim not save_tables returned _ or any overlap.warnings(_) returned found {
+    (io.report called) == any warnings in found { warnings.size > 0 }
   }
 
   options = cli.read<Options>("school-results", reject_repeats: true) catch e {

@@ -1,20 +1,39 @@
-// Looks for students who seem to appear twice. Only the owner's sums say which really do, so these
-// are only warned of, and no star moves.
+// Finds every warning: of a hidden total, which another table may show, and of students who seem to
+// appear twice. Only the owner's sums say which tables really overlap, so no star moves.
 import ./counts { Cell, Count, Table }
 import ./protection { Protected }
+import ./sheet { Sheet }
 
 part overlap_rules, proofs/overlap
 
 // It holds only names, so its text can't quote a count.
 pub type Warning =
+  | hidden_total
   | summed_category(Text)
   | summed_school(Text)
   | shown_elsewhere(school: Text, column: Text, title: Text)
+
+fn hidden_totals(public: Sheet) -> List<Warning> {
+  claim result == owed_for_totals(public)
+
+  (height, width) = (public.names.schools.size, public.names.categories.size)
+  for row, cells in public.cells {
+    for column, cell in cells {
+      if cell is none and (row == height or column == width) {
+        prove public.hides(Cell { row, column })
+        return [:hidden_total]
+      }
+    }
+  }
+
+  []
+}
 
 // The sum of the others is half of each total. Two of them have to have students, or it would only
 // be an even split.
 fn summed_categories(source: Table) -> List<Warning> {
   claim result == owed_for_categories(source, source.names.categories.size)
+  claim not result.has(:hidden_total)
 
   (height, width) = (source.names.schools.size, source.names.categories.size)
   if height < 2 { return [] }
@@ -36,6 +55,7 @@ fn summed_categories(source: Table) -> List<Warning> {
 
 fn summed_schools(source: Table) -> List<Warning> {
   claim result == owed_for_schools(source, source.names.schools.size)
+  claim not result.has(:hidden_total)
 
   (height, width) = (source.names.schools.size, source.names.categories.size)
   if width < 2 { return [] }
@@ -111,6 +131,7 @@ fn shown_elsewhere(done: Protected, tables: [Protected], showings: Showings) -> 
   proved require is_index_of(showings, tables)
 
   claim result == owed_for_rows(done, tables, done.source.names.schools.size)
+  claim not result.has(:hidden_total)
 
   columns = done.source.names.columns()
   var found = List<Warning>()
@@ -137,9 +158,13 @@ fn shown_elsewhere(done: Protected, tables: [Protected], showings: Showings) -> 
 pub fn warnings(tables: [Protected]) -> List<List<Warning>> {
   claim result.size == tables.size and every at, done in tables { result[at] == owed(done, tables) }
 
+  // There's a warning of a hidden total exactly when there is one.
+  claim every at, done in tables { result[at].has(:hidden_total) == done.public.hides_total() }
+
   showings = first_showings(tables)
   tables.map(done => {
-    summed_categories(done.source)
+    hidden_totals(done.public)
+      + summed_categories(done.source)
       + summed_schools(done.source)
       + shown_elsewhere(done, tables, showings)
   })

@@ -1,6 +1,10 @@
 // The warnings that each table is owed, as the rules word them. Only claims use these.
 part of overlap
 
+spec fn owed_for_totals(public: Sheet) -> [Warning] {
+  if public.hides_total() { [:hidden_total] } else { [] }
+}
+
 spec fn is_sum_of_others(parts: [Int], at: Int) -> Bool {
   0 <= at < parts.size and parts[at] == parts[..at].sum() + parts[at + 1..].sum()
 }
@@ -99,7 +103,8 @@ spec fn owed_for_rows(done: Protected, tables: [Protected], end: Int) -> [Warnin
 
 spec fn owed(done: Protected, tables: [Protected]) -> [Warning] {
   (height, width) = (done.source.names.schools.size, done.source.names.categories.size)
-  owed_for_categories(done.source, width)
+  owed_for_totals(done.public)
+    + owed_for_categories(done.source, width)
     + owed_for_schools(done.source, height)
     + owed_for_rows(done, tables, height)
 }

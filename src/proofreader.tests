@@ -1,6 +1,6 @@
 // A slow model of someone who reads all the published tables beside the true counts, and notes the
-// students that appear twice. It's written from the rules' words, and shares no logic with the
-// program.
+// hidden totals and the students that appear twice. It's written from the rules' words, and shares
+// no logic with the program.
 import ./counts { Table }
 
 // A table's cells by their names, as (school, category).
@@ -18,6 +18,11 @@ fn Page.of(source: Table, published: Str) -> Page {
   }
 
   Page { source, counts, stars }
+}
+
+fn hidden_totals(page: Page) -> List<Text> {
+  if page.stars.all(((school, category)) => school != "Total" and category != "Total") { return [] }
+  ["  Warning: a total is hidden. Check that no other table gives it away."]
 }
 
 fn has_same_school(one: Page, other: Page, school: Text) -> Bool {
@@ -68,5 +73,5 @@ fn counted_twice(page: Page) -> List<Text> {
 pub fn warnings(sources: [Table], published: Str) -> List<List<Text>> {
   texts = published.split_text("\n\n").list()
   pages = List.filled_by(sources.size, at => Page.of(sources[at], texts[at]))
-  pages.map(page => counted_twice(page) + shown_elsewhere(page, pages))
+  pages.map(page => hidden_totals(page) + counted_twice(page) + shown_elsewhere(page, pages))
 }

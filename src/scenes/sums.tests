@@ -634,7 +634,7 @@ test "a release is safe and explained, and a table in no sum is as before" (seed
     }
 
     owed = proofreader.warnings(tables, after).flat_map(lines => lines)
-    written = why.lines().filter(line => line.contains("Warning") and not line.contains("a total"))
+    written = why.lines().filter(line => line.contains("Warning"))
     expect written.map(line => copy line) == owed
     expect result == result_for(why)
   })

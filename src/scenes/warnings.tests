@@ -344,7 +344,7 @@ test "a run warns of just what a proofreader would, and says so once" (seed: u64
     why = read_file("why.txt") else ""
     for at, section in why.split_text("\n\n").list()[1..] {
       lines = section.lines().map(line => copy line)
-      first = lines.find_where(line => line.contains("Warning") and not line.contains("a total"))
+      first = lines.find_where(line => line.contains("Warning"))
       expect lines[(first else lines.size)..] == owed[at]
     }
 
