@@ -1,6 +1,6 @@
-import ./counts { Count, Names, Table }
+import ./counts { Cell, Count, Names, Table }
 import ./equations { System }
-import ./moves { Move }
+import ./moves { Move, Shift }
 import ./prices { Price }
 
 // Makes a table named T, with the schools S0, S1 and so on, and the categories c0, c1 and so on.
@@ -14,6 +14,10 @@ pub fn table_of(rows: List<List<Count>>) -> Table {
   Table.of(names, rows) else panic("a test's totals fit")
 }
 
+pub fn cells_at(positions: [(Size, Size)]) -> List<Cell> {
+  positions.map(((row, column)) => Cell { row, column })
+}
+
 // The counts that generated tables are made of.
 pub table Group | count: Count {
   nobody        | 0
@@ -23,6 +27,16 @@ pub table Group | count: Count {
   five          | 5
   nine          | 9
   many          | 70
+}
+
+pub fn first_small(system: System) -> Size {
+  system.figures.find_where(figure => figure.count < 5) else panic("there's a small count")
+}
+
+// The counts of the figures that are shifted, in order, and negated if they fall.
+pub fn signed_counts(system: System, shifts: [Shift]) -> List<Int> {
+  in_order = shifts.sorted_by(shift => shift.figure)
+  in_order.map(shift => shift.amount * system.figures[shift.figure].count)
 }
 
 // The move has to shift its star, keep every equation, and have its true price.

@@ -2,7 +2,7 @@ import random
 import ./counts { Count }
 import ./helpers { table_of }
 import ./joint_snooper { Spot, can_move, known_stars }
-import ./releases { Crossing, Release, Shape }
+import ./releases { Crossing, Release, Shape, by_sex }
 
 fn spot(place: Place) -> Spot { (place.at, place.cell.row, place.cell.column) }
 
@@ -24,13 +24,8 @@ fn further_spots(release: Release) -> List<Spot> {
   spots
 }
 
-fn by_sex(all: List<List<Count>>, girls: List<List<Count>>, boys: List<List<Count>>) -> Release {
-  tables = [table_of(all), table_of(girls), table_of(boys)]
-  Release { tables, sums: [Sum { whole: 0, parts: [1, 2] }] }
-}
-
 test "the snooper subtracts one table from another" {
-  release = by_sex([[12, 78], [26, 105]], [[3, 40], [12, 55]], [[9, 38], [14, 50]])
+  release = by_sex([[3, 40], [12, 55]], [[9, 38], [14, 50]])
   girls: List<Spot> = [(1, 0, 0), (1, 0, 1), (1, 1, 0), (1, 1, 1)]
   expect known_stars(release, girls, 3) == girls
   expect known_stars(release, girls + girls.map(((_, r, c)) => (2, r, c)), 3).is_empty()
@@ -39,7 +34,7 @@ test "the snooper subtracts one table from another" {
 }
 
 test "a table with no small count gets stars to protect another's" {
-  release = by_sex([[12, 78], [26, 105]], [[3, 40], [12, 55]], [[9, 38], [14, 50]])
+  release = by_sex([[3, 40], [12, 55]], [[9, 38], [14, 50]])
   expect further_spots(release)
     == [(1, 0, 1), (1, 1, 0), (1, 1, 1), (2, 0, 0), (2, 0, 1), (2, 1, 0), (2, 1, 1)]
 }

@@ -1,20 +1,14 @@
-import ./helpers { table_of }
-import ./sums { Sum }
+import ./helpers { first_small, signed_counts }
+import ./releases { Release, by_sex }
 
-// The first table is the sum of the other two, and the move is of the first small count.
+// The move is of the first small count in All, Girls and Boys.
 fn first_move(girls: List<List<Count>>, boys: List<List<Count>>, is_free: Bool) -> List<Int>? {
-  all = List.filled_by(girls.size, r => {
-    List.filled_by(girls[r].size, c => Count(girls[r][c] + boys[r][c]))
-  })
-
-  tables = [table_of(all), table_of(girls), table_of(boys)]
-  system = System.of(tables, [Sum { whole: 0, parts: [1, 2] }])
-  star = system.figures.find_where(figure => figure.count < 5) else panic("there's a small count")
+  Release { tables, sums: given } = by_sex(girls, boys)
+  system = System.of(tables, given)
+  star = first_small(system)
   var finder = Finder(system, tables)
   shifts = try if is_free { finder.free_move(star, 64) } else { finder.cheap_move(star, 64) }
-  shifts
-    .sorted_by(shift => shift.figure)
-    .map(shift => { shift.amount * system.figures[shift.figure].count })
+  signed_counts(system, shifts)
 }
 
 test "a lone star has no free move, and its cheapest is in the tables with the fewest students" {

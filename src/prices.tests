@@ -1,10 +1,9 @@
 import ./counts { Count }
-import ./helpers { table_of }
+import ./releases { by_sex }
 
 fn reaches_of_parts(one: List<List<Count>>, other: List<List<Count>>) -> List<Reach> {
-  whole = List.filled_by(2, r => List.filled(1, Count(one[r][0] + other[r][0])))
-  tables = [table_of(whole), table_of(one), table_of(other)]
-  found = reaches(tables, [Sum { whole: 0, parts: [1, 2] }])
+  release = by_sex(one, other)
+  found = reaches(release.tables, release.sums)
   [0, 1, 2].map(at => found[at])
 }
 

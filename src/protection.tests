@@ -1,11 +1,8 @@
 // These hand the checks the plans that a faulty search might make.
-import ./counts { Cell, Count }
-import ./helpers { table_of }
+import ./counts { Cell }
+import ./helpers { cells_at, table_of }
+import ./releases { by_sex }
 import ./sums { Change }
-
-fn cells_at(positions: [(Size, Size)]) -> List<Cell> {
-  positions.map(((row, column)) => Cell { row, column })
-}
 
 // The `extra` cells are said to protect the first one.
 fn plan_of(extra: [(Size, Size)], falling: [(Size, Size)]) -> Plan {
@@ -56,15 +53,7 @@ test "a cell that's listed twice, or is small already, is refused" {
   expect checked(table_of([[3, 40], [12, 55]]), plan) fails :listed_twice
 }
 
-// All, Girls, Boys, and a table that's in no sum.
-fn by_sex() -> List<Table> {
-  [
-    table_of([[12, 78], [26, 105]]),
-    table_of([[3, 40], [12, 55]]),
-    table_of([[9, 38], [14, 50]]),
-    table_of([[2, 30], [20, 30]]),
-  ]
-}
+fn in_no_sum() -> Table { table_of([[2, 30], [20, 30]]) }
 
 const corners: List<(Size, Size)> = [(0, 0), (0, 1), (1, 1), (1, 0)]
 
@@ -78,23 +67,24 @@ fn round_corners(at: Size, amount: Int) -> List<Change> {
   })
 }
 
-// Hides all the counts of the tables at these positions.
+// Of All, Girls, Boys and a table in no sum, hides all the counts of those at these positions.
 fn check_by_sex(hidden: [Size], move: List<Change>) -> List<Protected> {
-  sources = by_sex()
+  release = by_sex([[3, 40], [12, 55]], [[9, 38], [14, 50]])
+  sources = release.tables + [in_no_sum()]
   covers = List.filled_by(sources.size, at => {
     extra = cells_at(corners).filter(cell => hidden.has(at) and sources[at].at(cell) >= 5)
     List.filled(Int(hidden.has(at)), Cover { star: Cell { row: 0, column: 0 }, extra })
   })
 
   plan = joint_hiding.Plan { covers, moves: [move] }
-  checked_together(sources, [Sum { whole: 0, parts: [1, 2] }], plan)
+  checked_together(sources, release.sums, plan)
 }
 
 test "a move between two tables of a sum passes, and any other table is protected by itself" {
   (other, amount) = each((0, 1), (2, -1))
   tables = check_by_sex([1, other], round_corners(1, 1) + round_corners(other, amount))
   expect tables.map(done => done.is_in_sum) == [true, true, true, false]
-  expect tables[3] == protect(by_sex()[3])
+  expect tables[3] == protect(in_no_sum())
 }
 
 test "a move that breaks a sum, a row or a column is refused" {

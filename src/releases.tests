@@ -1,9 +1,20 @@
 // Makes up releases: tables, and the sums that join them.
 import random
 import ./counts { Count, Names, Table }
+import ./helpers { table_of }
 import ./sums { Sum }
 
 pub data Release { tables: List<Table>, sums: List<Sum> }
+
+// The tables All, Girls and Boys, in that order.
+pub fn by_sex(girls: List<List<Count>>, boys: List<List<Count>>) -> Release {
+  all = List.filled_by(girls.size, r => {
+    List.filled_by(girls[r].size, c => Count(girls[r][c] + boys[r][c]))
+  })
+
+  tables = [table_of(all), table_of(girls), table_of(boys)]
+  Release { tables, sums: [Sum { whole: 0, parts: [1, 2] }] }
+}
 
 // Each student is in one of a few smallest groups. A table adds up some of those, which are given
 // by their letters, and a sum is the position of its table and then those of its parts.

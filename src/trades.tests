@@ -1,24 +1,16 @@
 import random
 import ./counts { Count }
-import ./helpers { check_move, table_of }
+import ./helpers { check_move, first_small, signed_counts }
 import ./moves { Finder }
-import ./releases { Release }
+import ./releases { Release, by_sex }
 
-// All, Girls and Boys. Returns the figures in the first small count's trade, negated if they fall.
+// The trade is of the first small count in All, Girls and Boys.
 fn first_trade(girls: List<List<Count>>, boys: List<List<Count>>) -> List<Int>? {
-  all = List.filled_by(girls.size, r => {
-    List.filled_by(girls[r].size, c => Count(girls[r][c] + boys[r][c]))
-  })
-
-  tables = [table_of(girls), table_of(boys), table_of(all)]
-  given = [Sum { whole: 2, parts: [0, 1] }]
+  Release { tables, sums: given } = by_sex(girls, boys)
   system = System.of(tables, given)
-  star = system.figures.find_where(figure => figure.count < 5) else panic("there's a small count")
   finder = Finder(system, tables, prices.reaches(tables, given))
-  trade = try Trader(system, tables, given).trade(star, finder.prices)
-  trade.shifts
-    .sorted_by(shift => shift.figure)
-    .map(shift => { shift.amount * system.figures[shift.figure].count })
+  trade = try Trader(system, tables, given).trade(first_small(system), finder.prices)
+  signed_counts(system, trade.shifts)
 }
 
 test "a trade leaves all the totals alone if a second category lets it" {
