@@ -4,7 +4,7 @@
 // It asks moves.stet, but gives it only one category's counts and the overall totals of those, so
 // that it has little room to stray. The other totals then follow from the counts.
 import ./counts { Cell, Table }
-import ./equations { Figure, System }
+import ./equations { Figure, FigureId, System }
 import ./moves { Finder, Move, Shift }
 import ./prices { Price, Reach }
 import ./sums { Place }
@@ -37,7 +37,7 @@ fn Chains.column(self, category: Str) -> Column {
 fn with_totals(tables: [Table], figures: [Figure], shifts: [Shift]) -> Map<Place, Int> {
   var amounts = Map<Place, Int>()
   for shift in shifts {
-    for Place { at, cell } in figures[shift.figure].places {
+    for Place { at, cell } in figures[shift.figure_id].places {
       if tables[at].is_total(cell) { continue }
       for row in [cell.row, tables[at].names.schools.size] {
         for column in [cell.column, tables[at].names.categories.size] {
@@ -53,27 +53,30 @@ fn with_totals(tables: [Table], figures: [Figure], shifts: [Shift]) -> Map<Place
 const max_width = 64
 
 // `prices` has one for each figure.
-pub fn Chains.find(edit self, star: Size, prices: [Price]) -> Move? {
+pub fn Chains.find(edit self, star: FigureId, prices: [Price]) -> Move? {
   place = @system.figures[star].places[0]
   for cell in @tables[place.at].counts_within(place.cell) {
     category = @tables[place.at].names.categories[cell.column]
     if not @columns.has(category) { @columns[category] = @column(category) }
 
     edit column = @columns[category]
-    count = column.system.figures.find_where(figure => figure.places.has(Place { ..place, cell }))
-      else panic("a count is in its column")
-    shifts = column.finder.move_under(count, Price { overall: 1 }, max_width) else continue
+    count_id = column.system.figures.find_where(figure => figure.places.has(Place {
+      ..place,
+      cell,
+    })) else panic("a count is in its column")
+
+    shifts = column.finder.move_under(count_id, Price { overall: 1 }, max_width) else continue
     amounts = with_totals(@tables, column.system.figures, shifts)
 
     // The count may have moved within the total that's the star.
     if (amounts.get(place) else 0) == 0 { continue }
 
     var move = Move { shifts: [], price: Price {} }
-    for figure, cells in @system.figures {
-      amount = amounts.get(cells.places[0]) else 0
+    for id, figure in @system.figures {
+      amount = amounts.get(figure.places[0]) else 0
       if amount == 0 { continue }
-      move.shifts.push(Shift { figure, amount })
-      move.price = move.price.plus(prices[figure])
+      move.shifts.push(Shift { figure_id: id, amount })
+      move.price = move.price.plus(prices[id])
     }
 
     return move

@@ -2,7 +2,7 @@ import ./helpers { table_of }
 
 fn holds(system: System) -> Bool {
   system.equations.all(equation => {
-    equation.terms.sum(term => term.weight * system.figures[term.figure].count) == 0
+    equation.terms.sum(term => term.weight * system.figures[term.figure_id].count) == 0
   })
 }
 
@@ -31,5 +31,5 @@ test "a figure that's two parts of a sum counts twice" {
   tables = [table_of([[6]]), table_of([[3]]), table_of([[3]])]
   system = System.of(tables, [Sum { whole: 0, parts: [1, 2] }, Sum { whole: 1, parts: [2] }])
   expect system.equations.map(equation => equation.terms)
-    == [[Term { figure: 0, weight: -1 }, Term { figure: 1, weight: 2 }]]
+    == [[Term { figure_id: 0, weight: -1 }, Term { figure_id: 1, weight: 2 }]]
 }

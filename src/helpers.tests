@@ -1,5 +1,5 @@
 import ./counts { Cell, Count, Names, Table }
-import ./equations { System }
+import ./equations { FigureId, System }
 import ./moves { Move, Shift }
 import ./prices { Price }
 
@@ -29,26 +29,26 @@ pub table Group | count: Count {
   many          | 70
 }
 
-pub fn first_small(system: System) -> Size {
+pub fn first_small(system: System) -> FigureId {
   system.figures.find_where(figure => figure.count < 5) else panic("there's a small count")
 }
 
 // The counts of the figures that are shifted, in order, and negated if they fall.
 pub fn signed_counts(system: System, shifts: [Shift]) -> List<Int> {
-  in_order = shifts.sorted_by(shift => shift.figure)
-  in_order.map(shift => shift.amount * system.figures[shift.figure].count)
+  in_order = shifts.sorted_by(shift => shift.figure_id)
+  in_order.map(shift => shift.amount * system.figures[shift.figure_id].count)
 }
 
 // The move has to shift its star, keep every equation, and have its true price.
-pub fn check_move(system: System, costs: [Price], star: Size, move: Move) {
-  amounts = Map.of(move.shifts, shift => (shift.figure, shift.amount))
+pub fn check_move(system: System, costs: [Price], star: FigureId, move: Move) {
+  amounts = Map.of(move.shifts, shift => (shift.figure_id, shift.amount))
   expect amounts.has(star) and amounts.size == move.shifts.size
-  expect amounts.all((at, amount) => amount != 0 and system.figures[at].count + amount >= 1)
+  expect amounts.all((id, amount) => amount != 0 and system.figures[id].count + amount >= 1)
   expect system.equations.all(equation => {
-    equation.terms.sum(term => term.weight * (amounts.get(term.figure) else 0)) == 0
+    equation.terms.sum(term => term.weight * (amounts.get(term.figure_id) else 0)) == 0
   })
 
   var price = Price {}
-  for at, _ in amounts { price = price.plus(costs[at]) }
+  for id, _ in amounts { price = price.plus(costs[id]) }
   expect move.price == price
 }

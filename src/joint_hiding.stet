@@ -4,7 +4,7 @@
 import graph
 import ./chains { Chains }
 import ./counts { Cell, Table }
-import ./equations { System }
+import ./equations { FigureId, System }
 import ./hiding { Cover }
 import ./moves { Finder, Move, Shift }
 import ./prices { Price, Reach }
@@ -37,7 +37,7 @@ fn do_cross(sums: [Sum]) -> Bool {
 // The searches that make the first offer where sums cross.
 type Crossing { trader: Trader, chains: Chains }
 
-fn Crossing.offer(edit self, star: Size, costs: [Price]) -> Move? {
+fn Crossing.offer(edit self, star: FigureId, costs: [Price]) -> Move? {
   trade = @trader.trade(star, costs)
   if trade?.price.overall == 0 { return trade }
   chain = @chains.find(star, costs) else return trade
@@ -50,8 +50,8 @@ fn doubling(system: System, tables: [Table], star: Place) -> List<Shift> {
   home = tables[star.at].names
   within = tables[star.at].counts_within(star.cell).first() else panic("a star isn't 0")
   var doubled = Map<Size, Cell?>(), shifts = List<Shift>()
-  for figure, cells in system.figures {
-    Place { at, cell } = cells.places[0]
+  for id, figure in system.figures {
+    Place { at, cell } = figure.places[0]
     names = tables[at].names
     found = doubled.get_or_insert_by(at, () => Cell {
       row: try names.schools.find(home.schools[within.row]),
@@ -62,7 +62,7 @@ fn doubling(system: System, tables: [Table], star: Place) -> List<Shift> {
     is_affected = (cell.row == count.row or cell.row == names.schools.size)
       and (cell.column == count.column or cell.column == names.categories.size)
     if is_affected and tables[at].at(count) > 0 {
-      shifts.push(Shift { figure, amount: tables[at].at(count) })
+      shifts.push(Shift { figure_id: id, amount: tables[at].at(count) })
     }
   }
 
@@ -110,10 +110,10 @@ fn Plan.add_group(edit self, tables: [Table], sums: [Sum]) {
 
     var changes = List<Change>(), hidden = List<Place>()
     for shift in shifts {
-      places = system.figures[shift.figure].places
-      is_safe[shift.figure] = true
+      places = system.figures[shift.figure_id].places
+      is_safe[shift.figure_id] = true
       changes.extend(places.map(place => Change { place, amount: shift.amount }))
-      if finder.hide(shift.figure) { hidden.extend(places) }
+      if finder.hide(shift.figure_id) { hidden.extend(places) }
     }
 
     @moves.push(changes)

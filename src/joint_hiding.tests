@@ -72,10 +72,10 @@ test "the last resort shifts its star and keeps every equation" (seed: u64) {
   system = System.of(release.tables, release.sums)
   for star, figure in system.figures {
     shifts = doubling(system, release.tables, figure.places[0])
-    amounts = Map.of(shifts, shift => (shift.figure, shift.amount))
+    amounts = Map.of(shifts, shift => (shift.figure_id, shift.amount))
     expect amounts.has(star) and shifts.all(shift => shift.amount > 0)
     expect system.equations.all(equation => {
-      equation.terms.sum(term => term.weight * (amounts.get(term.figure) else 0)) == 0
+      equation.terms.sum(term => term.weight * (amounts.get(term.figure_id) else 0)) == 0
     })
   }
 }
@@ -122,8 +122,8 @@ test "a search finds that a finished release needs nothing more" {
     system = System.of(release.tables, release.sums)
     stars = Set.of(small_spots(release) + further_spots(release))
     var finder = Finder(system, release.tables), hidden = List<Size>()
-    for at, figure in system.figures {
-      if stars.has(spot(figure.places[0])) { hidden.push(at) }
+    for id, figure in system.figures {
+      if stars.has(spot(figure.places[0])) { hidden.push(id) }
     }
 
     for star in hidden { _ = finder.hide(star) }

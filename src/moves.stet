@@ -7,7 +7,7 @@
 // nearer, until none is off. Each step keeps only the most promising drafts, and the search starts
 // again with more of them while it may do more work.
 import ./counts { Count, Table }
-import ./equations { Equation, System }
+import ./equations { Equation, FigureId, System }
 import ./prices { Price, Reach }
 
 // Drafts are ranked by this and not by their prices, or one that needs a total would never be kept.
@@ -19,16 +19,16 @@ fn bulk_of(price: Price) -> Int { 20 * price.cells + 40 * price.totals }
 fn gap_bulks(system: System) -> List<Int> {
   var sum_counts = List.filled(system.figures.size, 0)
   for equation in system.equations {
-    for term in equation.terms { sum_counts[term.figure] += Int(equation.is_of_sum) }
+    for term in equation.terms { sum_counts[term.figure_id] += Int(equation.is_of_sum) }
   }
 
   system.equations.map(equation => {
-    most = equation.terms.map(term => sum_counts[term.figure]).max() else panic("it has terms")
+    most = equation.terms.map(term => sum_counts[term.figure_id]).max() else panic("it has terms")
     bulk_of(Price { totals: 1, cells: 1 }) / if equation.is_of_sum { most } else { 1 }
   })
 }
 
-pub data Shift { figure: Size, amount: Int }
+pub data Shift { figure_id: FigureId, amount: Int }
 
 pub data Move { shifts: List<Shift>, price: Price }
 
@@ -41,8 +41,8 @@ fn Gap.side(self) -> Size { 2 * @equation + Int(@amount > 0) }
 // An unfinished move. The star's shift is first, and the gaps are in the order of their equations.
 data Draft { shifts: List<Shift> = [], gaps: List<Gap> = [], price: Price = Price {} }
 
-fn Draft.shift_of(self, figure: Size) -> Int {
-  @shifts.first_where(shift => shift.figure == figure)?.amount else 0
+fn Draft.shift_of(self, id: FigureId) -> Int {
+  @shifts.first_where(shift => shift.figure_id == id)?.amount else 0
 }
 
 // Work is counted in the shifts and gaps of the drafts that are made, and not timed, so that the
@@ -80,12 +80,12 @@ pub fn Finder.new(system: System, tables: [Table], kept: Map<Size, Reach> = Map(
   var effects = List.filled(prices.size, List<Gap>())
   var steps = List.filled(2 * system.equations.size, List<Shift>())
   for equation, Equation { terms, .. } in system.equations {
-    for term in terms.sorted_by(term => prices[term.figure]) {
-      effects[term.figure].push(Gap { equation, amount: term.weight })
+    for term in terms.sorted_by(term => prices[term.figure_id]) {
+      effects[term.figure_id].push(Gap { equation, amount: term.weight })
       for amount in [1, -1] {
-        if system.figures[term.figure].count + amount < 1 { continue }
+        if system.figures[term.figure_id].count + amount < 1 { continue }
         narrowed = Gap { equation, amount: -amount * term.weight }
-        steps[narrowed.side()].push(Shift { figure: term.figure, amount })
+        steps[narrowed.side()].push(Shift { figure_id: term.figure_id, amount })
       }
     }
   }
@@ -100,13 +100,13 @@ pub fn Finder.new(system: System, tables: [Table], kept: Map<Size, Reach> = Map(
 }
 
 // Returns false if the figure was hidden already.
-pub fn Finder.hide(edit self, figure: Size) -> Bool {
-  if replace(edit @prices[figure], Price {}) == Price {} { return false }
+pub fn Finder.hide(edit self, id: FigureId) -> Bool {
+  if replace(edit @prices[id], Price {}) == Price {} { return false }
 
-  for effect in @effects[figure] {
+  for effect in @effects[id] {
     for amount in [1, -1] {
       edit steps = @steps[Gap { ..effect, amount }.side()]
-      at = steps.find_where(step => step.figure == figure) else panic("a larger count can fall")
+      at = steps.find_where(step => step.figure_id == id) else panic("a larger count can fall")
       steps.insert(0, steps.remove(at))
     }
   }
@@ -116,20 +116,20 @@ pub fn Finder.hide(edit self, figure: Size) -> Bool {
 
 // A step may not undo an earlier one, or take a star below 1.
 fn Finder.allows(self, draft: Draft, step: Shift) -> Bool {
-  so_far = draft.shift_of(step.figure)
-  so_far * step.amount >= 0 and @counts[step.figure] + so_far + step.amount >= 1
+  so_far = draft.shift_of(step.figure_id)
+  so_far * step.amount >= 0 and @counts[step.figure_id] + so_far + step.amount >= 1
 }
 
 fn Finder.after(self, draft: Draft, step: Shift) -> Draft {
   var shifts = copy draft.shifts, gaps = copy draft.gaps, price = draft.price
-  if edit shifts.first_where(shift => shift.figure == step.figure) is some(shift) {
+  if edit shifts.first_where(shift => shift.figure_id == step.figure_id) is some(shift) {
     shift.amount += step.amount
   } else {
     shifts.push(step)
-    price = price.plus(@prices[step.figure])
+    price = price.plus(@prices[step.figure_id])
   }
 
-  for Gap { equation, amount } in @effects[step.figure] {
+  for Gap { equation, amount } in @effects[step.figure_id] {
     at = gaps.partition_point(gap => gap.equation < equation)
     if gaps.get(at)?.equation != equation { gaps.insert(at, Gap { equation, amount: 0 }) }
     gaps[at].amount += amount * step.amount
@@ -147,7 +147,7 @@ fn Finder.rank(self, draft: Draft, limit: Price) -> Rank? {
   var bulk = bulk_of(draft.price), students = draft.price.students
   for gap in draft.gaps {
     next = try @steps[gap.side()].first_where(step => @allows(draft, step))
-    least = if draft.shift_of(next.figure) == 0 { @prices[next.figure] } else { Price {} }
+    least = if draft.shift_of(next.figure_id) == 0 { @prices[next.figure_id] } else { Price {} }
     if draft.price.plus(least) >= limit { return none }
 
     // One figure may close several gaps, so each is given only half of its price.
@@ -161,7 +161,7 @@ fn Finder.rank(self, draft: Draft, limit: Price) -> Rank? {
 // The steps that narrow a gap, and that the draft can afford.
 fn Finder.options(self, draft: Draft, gap: Gap, limit: Price) -> [Shift] {
   steps = @steps[gap.side()][..]
-  steps[..steps.partition_point(step => draft.price.plus(@prices[step.figure]) < limit)]
+  steps[..steps.partition_point(step => draft.price.plus(@prices[step.figure_id]) < limit)]
 }
 
 type Search {
@@ -225,15 +225,15 @@ fn Search.narrowed(edit self, take found: List<(Rank, Draft)>, width: Int) -> Li
 }
 
 // Returns whether it left nothing untried.
-fn Search.pass(edit self, star: Size, width: Int, allowed: Int) -> Bool {
+fn Search.pass(edit self, star: FigureId, width: Int, allowed: Int) -> Bool {
   max_work = @work + allowed
   @has_skipped = false
   @paid.clear()
 
   var found = List<(Rank, Draft)>()
-  @add(Draft {}, Shift { figure: star, amount: 1 }, edit found)
+  @add(Draft {}, Shift { figure_id: star, amount: 1 }, edit found)
   if @finder.counts[star] > 1 {
-    @add(Draft {}, Shift { figure: star, amount: -1 }, edit found)
+    @add(Draft {}, Shift { figure_id: star, amount: -1 }, edit found)
   }
 
   while not found.is_empty() {
@@ -248,7 +248,7 @@ fn Search.pass(edit self, star: Size, width: Int, allowed: Int) -> Bool {
 }
 
 // Looks for the cheapest move of this star that costs less than `limit`.
-pub fn Finder.move_under(edit self, star: Size, limit: Price, max_width: Int) -> List<Shift>? {
+pub fn Finder.move_under(edit self, star: FigureId, limit: Price, max_width: Int) -> List<Shift>? {
   var search = Search { finder: self, limit }, width = first_width
   while width <= max_width and (width <= assured_width or search.work < @reserve) {
     if search.pass(star, width, work_allowed(width)) or search.limit == Price {} { break }
@@ -261,12 +261,12 @@ pub fn Finder.move_under(edit self, star: Size, limit: Price, max_width: Int) ->
 }
 
 // Looks for a move of this star that needs nothing more to be hidden.
-pub fn Finder.free_move(edit self, star: Size, max_width: Int) -> List<Shift>? {
+pub fn Finder.free_move(edit self, star: FigureId, max_width: Int) -> List<Shift>? {
   @move_under(star, Price { cells: 1 }, max_width)
 }
 
 // Looks for the move of this star that needs the least to be hidden.
-pub fn Finder.cheap_move(edit self, star: Size, max_width: Int) -> List<Shift>? {
+pub fn Finder.cheap_move(edit self, star: FigureId, max_width: Int) -> List<Shift>? {
   limit = Price { overall: Int.max_value() }
   if @move_under(star, limit, max_width) is some(shifts) { return shifts }
 
@@ -278,7 +278,7 @@ pub fn Finder.cheap_move(edit self, star: Size, max_width: Int) -> List<Shift>? 
 
 // Looks for a move of this star that costs no more than the known one, and else returns that. Half
 // of the reserve is saved for the stars that would cost an overall Total row.
-pub fn Finder.improved(edit self, star: Size, known: Move, max_width: Int) -> List<Shift> {
+pub fn Finder.improved(edit self, star: FigureId, known: Move, max_width: Int) -> List<Shift> {
   if known.price.overall == 0 and @reserve < first_reserve / 2 { return known.shifts }
   @move_under(star, known.price.plus(Price { students: 1 }), max_width) else known.shifts
 }

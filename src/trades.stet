@@ -4,7 +4,7 @@
 // Where sums cross, a move has dozens of cells, and moves.stet strays as it adds them one by one.
 // But a trade has the same corners in every table, so each step here adds a whole table.
 import ./counts { Cell, Table }
-import ./equations { System }
+import ./equations { FigureId, System }
 import ./moves { Move, Shift }
 import ./prices { Price }
 import ./sums { Place, Sum }
@@ -19,7 +19,7 @@ type Grid {
   rows: Map<Size, Size>,
   columns: Map<Size, Size>,
   // It's laid out as the table is, with none for a 0.
-  figures: List<List<Size?>>,
+  figure_ids: List<List<FigureId?>>,
   // How many of its schools have students.
   extent: Size,
   memberships: List<Member> = [],
@@ -46,14 +46,14 @@ pub fn Trader.new(system: System, tables: [Table], given: [Sum]) -> Trader {
   for at in sums.members(given) {
     schools = numbered(tables[at].names.schools, edit numbers)
     categories = numbered(tables[at].names.categories, edit numbers)
-    figures = List.filled(schools.size + 1, List<Size?>.filled(categories.size + 1, none))
+    figure_ids = List.filled(schools.size + 1, List<FigureId?>.filled(categories.size + 1, none))
     (rows, columns) = (positions(schools), positions(categories))
     extent = rows.count((_, row) => tables[at].has_students(row))
-    grids[at] = Grid { schools, categories, rows, columns, figures, extent }
+    grids[at] = Grid { schools, categories, rows, columns, figure_ids, extent }
   }
 
-  for figure, cells in system.figures {
-    for Place { at, cell } in cells.places { grids[at].figures[cell.row][cell.column] = figure }
+  for id, figure in system.figures {
+    for Place { at, cell } in figure.places { grids[at].figure_ids[cell.row][cell.column] = id }
   }
 
   var members = Map<(Size, Size), List<Member>>()
@@ -133,7 +133,7 @@ const partners_at_once = 16
 type Search {
   trader: read Trader,
   prices: [Price],
-  star: Size,
+  star: FigureId,
   // A trade has to cost less than this to be of interest.
   limit: Price,
   best: Move? = none,
@@ -150,7 +150,7 @@ fn Search.step(self, draft: Draft, corners: Corners, at: Size, amount: Int) -> S
     rows[r] = grid.rows.get(corners.schools[r] else continue) else continue
     for c in 0..2 {
       columns[c] = grid.columns.get(corners.categories[c] else continue) else continue
-      if grid.figures[rows[r]][columns[c]] is none { continue }
+      if grid.figure_ids[rows[r]][columns[c]] is none { continue }
 
       step.mask |= u8(1) << (2 * r + c)
       for (row, column) in [(r, c), (r, 2), (2, c), (2, 2)] {
@@ -162,17 +162,17 @@ fn Search.step(self, draft: Draft, corners: Corners, at: Size, amount: Int) -> S
   for r, row in rows {
     for c, column in columns {
       if amounts[r][c] == 0 { continue }
-      figure = grid.figures[row][column] else panic("a total of students isn't 0")
+      id = grid.figure_ids[row][column] else panic("a total of students isn't 0")
       if @trader.tables[at].figures[row][column] + amounts[r][c] < 1 { return none }
 
       // Cells of other tables, or of this one, may be the same figure.
-      earlier = draft.shifts.first_where(shift => shift.figure == figure)
-        else step.shifts.first_where(shift => shift.figure == figure)
+      earlier = draft.shifts.first_where(shift => shift.figure_id == id)
+        else step.shifts.first_where(shift => shift.figure_id == id)
       if earlier is some(shift) {
         if shift.amount != amounts[r][c] { return none }
       } else {
-        step.shifts.push(Shift { figure, amount: amounts[r][c] })
-        step.price = step.price.plus(@prices[figure])
+        step.shifts.push(Shift { figure_id: id, amount: amounts[r][c] })
+        step.price = step.price.plus(@prices[id])
       }
     }
   }
@@ -230,7 +230,7 @@ fn Search.try_corners(edit self, own: Place, partners: [Size?], seconds: [Size?]
 
       for amount in [1, -1] {
         step = @step(Draft {}, corners, own.at, amount) else continue
-        if step.shifts.any(shift => shift.figure == @star) { starts.push((corners, step)) }
+        if step.shifts.any(shift => shift.figure_id == @star) { starts.push((corners, step)) }
       }
     }
   }
@@ -255,7 +255,7 @@ fn Trader.seconds(self, own: Place) -> List<Size?> {
   grid = @grids[own.at]
   var seconds: List<Size?> = [none]
   for column, category in grid.categories {
-    if column != own.cell.column and grid.figures[own.cell.row][column] is not none {
+    if column != own.cell.column and grid.figure_ids[own.cell.row][column] is not none {
       seconds.push(category)
     }
   }
@@ -268,8 +268,8 @@ fn Trader.seconds(self, own: Place) -> List<Size?> {
 // to the rest if it has no trade at all.
 fn Search.try_count(edit self, own: Place) {
   trader = @trader
-  figure = trader.grids[own.at].figures[own.cell.row][own.cell.column] else panic("it isn't 0")
-  areas = trader.system.figures[figure].places
+  id = trader.grids[own.at].figure_ids[own.cell.row][own.cell.column] else panic("it isn't 0")
+  areas = trader.system.figures[id].places
     .filter(place => not trader.tables[place.at].is_total(place.cell))
     .sorted_by(place => trader.grids[place.at].extent)
 
@@ -282,7 +282,7 @@ fn Search.try_count(edit self, own: Place) {
       var partners = List<Size?>()
       for offset in first..min(first + partners_at_once, height) {
         row = (cell.row + offset) % height
-        if grid.figures[row][cell.column] is not none { partners.push(grid.schools[row]) }
+        if grid.figure_ids[row][cell.column] is not none { partners.push(grid.schools[row]) }
       }
 
       // A second category only saves schools' totals, which isn't worth a long search.
@@ -294,7 +294,7 @@ fn Search.try_count(edit self, own: Place) {
 }
 
 // Returns the cheapest trade of this star that's found. `prices` has one for each figure.
-pub fn Trader.trade(self, star: Size, prices: [Price]) -> Move? {
+pub fn Trader.trade(self, star: FigureId, prices: [Price]) -> Move? {
   var search = Search { trader: self, prices, star, limit: Price { overall: 1 } }
   Place { at, cell } = @system.figures[star].places[0]
   within = @tables[at].counts_within(cell).map(count => Place { at, cell: count })
