@@ -6,7 +6,7 @@
 import ./counts { Cell, Table }
 import ./equations { Figure, FigureId, System }
 import ./moves { Finder, Move, Shift }
-import ./prices { Price, Reach }
+import ./prices { Price, Reach, keeping_overall_rows }
 import ./sums { Place }
 
 type Column { system: System, finder: Finder }
@@ -65,7 +65,7 @@ pub fn Chains.find(edit self, star: FigureId, prices: [Price]) -> Move? {
       cell,
     })) else panic("a count is in its column")
 
-    shifts = column.finder.move_under(count_id, Price { overall: 1 }, max_width) else continue
+    shifts = column.finder.move_within(count_id, keeping_overall_rows, max_width) else continue
     amounts = with_totals(@tables, column.system.figures, shifts)
 
     // The count may have moved within the total that's the star.

@@ -100,7 +100,7 @@ fn Plan.add_group(edit self, tables: [Table], sums: [Sum]) {
     width = if has_hidden_more { usual_width } else { proving_width }
     offer = if edit crossing is some(searches) { searches.offer(star, finder.prices) } else { none }
     shifts = match offer {
-      some(move) if move.price == Price {} => move.shifts
+      some(move) if move.price.is_free() => move.shifts
       some(move) if has_hidden_more => finder.improved(star, move, usual_width)
       some(move) => finder.free_move(star, width) else finder.improved(star, move, usual_width)
       none => finder.free_move(star, width)

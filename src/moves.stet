@@ -8,7 +8,7 @@
 // again with more of them while it may do more work.
 import ./counts { Count, Table }
 import ./equations { Equation, FigureId, System }
-import ./prices { Price, Reach }
+import ./prices { Limit, Price, Reach, any_price, free_only }
 
 // Drafts are ranked by this and not by their prices, or one that needs a total would never be kept.
 fn bulk_of(price: Price) -> Int { 20 * price.cells + 40 * price.totals }
@@ -101,7 +101,7 @@ pub fn Finder.new(system: System, tables: [Table], kept: Map<Size, Reach> = Map(
 
 // Returns false if the figure was hidden already.
 pub fn Finder.hide(edit self, id: FigureId) -> Bool {
-  if replace(edit @prices[id], Price {}) == Price {} { return false }
+  if replace(edit @prices[id], Price {}).is_free() { return false }
 
   for effect in @effects[id] {
     for amount in [1, -1] {
@@ -142,13 +142,13 @@ fn Finder.after(self, draft: Draft, step: Shift) -> Draft {
 // The lower a draft's rank, the more promising it is.
 type Rank = (Int, Int)
 
-// Returns none if the draft can't be finished for less than `limit`.
-fn Finder.rank(self, draft: Draft, limit: Price) -> Rank? {
+// Returns none if the draft can't be finished within the limit.
+fn Finder.rank(self, draft: Draft, limit: Limit) -> Rank? {
   var bulk = bulk_of(draft.price), students = draft.price.students
   for gap in draft.gaps {
     next = try @steps[gap.side()].first_where(step => @allows(draft, step))
     least = if draft.shift_of(next.figure_id) == 0 { @prices[next.figure_id] } else { Price {} }
-    if draft.price.plus(least) >= limit { return none }
+    if not limit.allows(draft.price.plus(least)) { return none }
 
     // One figure may close several gaps, so each is given only half of its price.
     bulk += bulk_of(least) / 2 + @gap_bulks[gap.equation] * gap.amount.abs()
@@ -159,15 +159,15 @@ fn Finder.rank(self, draft: Draft, limit: Price) -> Rank? {
 }
 
 // The steps that narrow a gap, and that the draft can afford.
-fn Finder.options(self, draft: Draft, gap: Gap, limit: Price) -> [Shift] {
+fn Finder.options(self, draft: Draft, gap: Gap, limit: Limit) -> [Shift] {
   steps = @steps[gap.side()][..]
-  steps[..steps.partition_point(step => draft.price.plus(@prices[step.figure_id]) < limit)]
+  steps[..steps.partition_point(step => limit.allows(draft.price.plus(@prices[step.figure_id])))]
 }
 
 type Search {
   finder: read Finder,
-  // A move has to cost less than this to be of interest.
-  limit: Price,
+  // Once a move is found, only a cheaper one is of interest.
+  limit: Limit,
   best: List<Shift>? = none,
   work: Int = 0,
   // The least that this pass has paid for a set of gaps, with the star going up or else down.
@@ -178,9 +178,9 @@ type Search {
 fn Search.add(edit self, draft: Draft, step: Shift, edit found: List<(Rank, Draft)>) {
   next = @finder.after(draft, step)
   @work += next.shifts.size + next.gaps.size
-  if next.price >= @limit { return }
+  if not @limit.allows(next.price) { return }
   if next.gaps.is_empty() {
-    (@best, @limit) = (next.shifts, next.price)
+    (@best, @limit) = (next.shifts, Limit.below(next.price))
   } else if @finder.rank(next, @limit) is some(rank) {
     found.push((rank, next))
   }
@@ -247,11 +247,14 @@ fn Search.pass(edit self, star: FigureId, width: Int, allowed: Int) -> Bool {
   not @has_skipped
 }
 
-// Looks for the cheapest move of this star that costs less than `limit`.
-pub fn Finder.move_under(edit self, star: FigureId, limit: Price, max_width: Int) -> List<Shift>? {
+// Looks for the cheapest move of this star within the limit.
+pub fn Finder.move_within(edit self, star: FigureId, limit: Limit, max_width: Int) -> List<Shift>? {
   var search = Search { finder: self, limit }, width = first_width
   while width <= max_width and (width <= assured_width or search.work < @reserve) {
-    if search.pass(star, width, work_allowed(width)) or search.limit == Price {} { break }
+    if search.pass(star, width, work_allowed(width)) or search.limit == Limit.below(Price {}) {
+      break
+    }
+
     width *= 4
   }
 
@@ -262,16 +265,15 @@ pub fn Finder.move_under(edit self, star: FigureId, limit: Price, max_width: Int
 
 // Looks for a move of this star that needs nothing more to be hidden.
 pub fn Finder.free_move(edit self, star: FigureId, max_width: Int) -> List<Shift>? {
-  @move_under(star, Price { cells: 1 }, max_width)
+  @move_within(star, free_only, max_width)
 }
 
 // Looks for the move of this star that needs the least to be hidden.
 pub fn Finder.cheap_move(edit self, star: FigureId, max_width: Int) -> List<Shift>? {
-  limit = Price { overall: Int.max_value() }
-  if @move_under(star, limit, max_width) is some(shifts) { return shifts }
+  if @move_within(star, any_price, max_width) is some(shifts) { return shifts }
 
   // A move through dozens of tables is too long for the usual passes.
-  var search = Search { finder: self, limit }
+  var search = Search { finder: self, limit: any_price }
   _ = search.pass(star, first_width, last_try_work)
   search.best
 }
@@ -280,5 +282,5 @@ pub fn Finder.cheap_move(edit self, star: FigureId, max_width: Int) -> List<Shif
 // of the reserve is saved for the stars that would cost an overall Total row.
 pub fn Finder.improved(edit self, star: FigureId, known: Move, max_width: Int) -> List<Shift> {
   if known.price.overall == 0 and @reserve < first_reserve / 2 { return known.shifts }
-  @move_under(star, known.price.plus(Price { students: 1 }), max_width) else known.shifts
+  @move_within(star, Limit.at_most(known.price), max_width) else known.shifts
 }

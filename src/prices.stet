@@ -15,6 +15,23 @@ pub data Price {
 
 pub Price is Ordered
 
+pub fn Price.is_free(self) -> Bool { self == Price {} }
+
+// The prices that a search will consider, which are those below `ceiling`.
+pub type Limit { ceiling: Price }
+
+// Every price that isn't free has a cell. One with an overall cell is above all that have none.
+pub const free_only = Limit { ceiling: Price { cells: 1 } }
+pub const keeping_overall_rows = Limit { ceiling: Price { overall: 1 } }
+pub const any_price = Limit { ceiling: Price { overall: Int.max_value() } }
+
+pub fn Limit.below(price: Price) -> Limit { Limit { ceiling: price } }
+
+// Students are compared last, so one more of them makes the very next price.
+pub fn Limit.at_most(price: Price) -> Limit { Limit.below(price.plus(Price { students: 1 })) }
+
+pub fn Limit.allows(self, price: Price) -> Bool { price < @ceiling }
+
 // The Total rows of a district or a region are local, and those of the state are overall.
 pub type Reach = overall | local
 

@@ -6,7 +6,7 @@
 import ./counts { Cell, Table }
 import ./equations { FigureId, System }
 import ./moves { Move, Shift }
-import ./prices { Price }
+import ./prices { Limit, Price, any_price, keeping_overall_rows }
 import ./sums { Place, Sum }
 
 // A table's place in a sum. The weight is 1 for a part, and -1 for the whole.
@@ -134,8 +134,8 @@ type Search {
   trader: read Trader,
   prices: [Price],
   star: FigureId,
-  // A trade has to cost less than this to be of interest.
-  limit: Price,
+  // Once a trade is found, only a cheaper one is of interest.
+  limit: Limit,
   best: Move? = none,
   // How many drafts this try has made.
   drafts: Int = 0,
@@ -194,7 +194,7 @@ fn Search.extend(edit self, draft: Draft, corners: Corners, only: Int?) {
   }
 
   (balance, corner, members) = gaps.min_by(gap => gap.2.size) else {
-    (@best, @limit) = (Move { shifts: draft.shifts, price: draft.price }, draft.price)
+    (@best, @limit) = (Move { shifts: draft.shifts, price: draft.price }, Limit.below(draft.price))
     return
   }
 
@@ -203,14 +203,14 @@ fn Search.extend(edit self, draft: Draft, corners: Corners, only: Int?) {
     amount = if (balance.high & corner) != 0 { -weight } else { weight }
     if only is some(wanted) and amount != wanted { continue }
     step = @step(draft, corners, at, amount) else continue
-    if (step.mask & corner) == 0 or draft.price.plus(step.price) >= @limit { continue }
+    if (step.mask & corner) == 0 or not @limit.allows(draft.price.plus(step.price)) { continue }
     options.push((draft.opened_by(step, trader.grids[at]) else continue, step))
   }
 
   options.sort_by(((opened, step)) => (opened, step.price))
   for (_, step) in options {
     if @drafts >= if @best is none { drafts_to_find } else { drafts_to_improve } { return }
-    if draft.price.plus(step.price) >= @limit { continue }
+    if not @limit.allows(draft.price.plus(step.price)) { continue }
     @drafts += 1
     @extend(draft.after(step, trader.grids[step.at]), corners, only)
   }
@@ -238,7 +238,7 @@ fn Search.try_corners(edit self, own: Place, partners: [Size?], seconds: [Size?]
   starts.sort_by(start => start.1.price)
   var spare = starts_to_improve
   for (corners, step) in starts {
-    if step.price >= @limit or spare == 0 { return }
+    if not @limit.allows(step.price) or spare == 0 { return }
 
     // Moving one student seldom meets a dead end, but often hides more than moving two.
     for only in [some(step.amount), none] {
@@ -295,14 +295,14 @@ fn Search.try_count(edit self, own: Place) {
 
 // Returns the cheapest trade of this star that's found. `prices` has one for each figure.
 pub fn Trader.trade(self, star: FigureId, prices: [Price]) -> Move? {
-  var search = Search { trader: self, prices, star, limit: Price { overall: 1 } }
+  var search = Search { trader: self, prices, star, limit: keeping_overall_rows }
   Place { at, cell } = @system.figures[star].places[0]
   within = @tables[at].counts_within(cell).map(count => Place { at, cell: count })
   for own in within { search.try_count(own) }
 
   // If an overall Total row has to change, a partner would only add stars.
   if search.best is none {
-    search.limit = Price { overall: Int.max_value() }
+    search.limit = any_price
     for own in within { search.try_corners(own, [none], @seconds(own)) }
   }
 
