@@ -50,6 +50,16 @@ fn with_totals(tables: [Table], figures: [Figure], shifts: [Shift]) -> Map<Place
   amounts
 }
 
+fn shifts_of(system: System, amounts: Map<Place, Int>) -> List<Shift> {
+  var shifts = List<Shift>()
+  for id, figure in system.figures {
+    amount = amounts.get(figure.places[0]) else 0
+    if amount != 0 { shifts.push(Shift { figure_id: id, amount }) }
+  }
+
+  shifts
+}
+
 const max_width = 64
 
 // `prices` has one for each figure.
@@ -60,26 +70,16 @@ pub fn Chains.find(edit self, star: FigureId, prices: [Price]) -> Move? {
     if not @columns.has(category) { @columns[category] = @column(category) }
 
     edit column = @columns[category]
-    count_id = column.system.figures.find_where(figure => figure.places.has(Place {
-      ..place,
-      cell,
-    })) else panic("a count is in its column")
-
-    shifts = column.finder.move_within(count_id, keeping_overall_rows, max_width) else continue
-    amounts = with_totals(@tables, column.system.figures, shifts)
+    count = Place { ..place, cell }
+    id = column.system.figures.find_where(figure => figure.places.has(count))
+      else panic("a count is in its column")
+    move = column.finder.move_within(id, keeping_overall_rows, max_width) else continue
+    amounts = with_totals(@tables, column.system.figures, move.shifts)
 
     // The count may have moved within the total that's the star.
     if (amounts.get(place) else 0) == 0 { continue }
 
-    var move = Move { shifts: [], price: Price {} }
-    for id, figure in @system.figures {
-      amount = amounts.get(figure.places[0]) else 0
-      if amount == 0 { continue }
-      move.shifts.push(Shift { figure_id: id, amount })
-      move.price = move.price.plus(prices[id])
-    }
-
-    return move
+    return Move.of(shifts_of(@system, amounts), prices)
   }
 
   none

@@ -14,7 +14,7 @@ test "a student's sex can come from one school, and her income from another" {
   var chains = Chains(system, tables, kept)
   move = chains.find(0, Finder(system, tables, kept).prices) else panic("there's a chain")
   expect move.price.overall == 0
-  expect signed_counts(system, move.shifts) == [1, -7, -8, 9]
+  expect signed_counts(system, move) == [1, -7, -8, 9]
 }
 
 test "a chain is a true move of its star" (seed: u64) {

@@ -1,6 +1,6 @@
 import ./counts { Cell, Count, Names, Table }
 import ./equations { FigureId, System }
-import ./moves { Move, Shift }
+import ./moves { Move }
 import ./prices { Price }
 
 // Makes a table named T, with the schools S0, S1 and so on, and the categories c0, c1 and so on.
@@ -33,9 +33,9 @@ pub fn first_small(system: System) -> FigureId {
   system.figures.find_where(figure => figure.count < 5) else panic("there's a small count")
 }
 
-// The counts of the figures that are shifted, in order, and negated if they fall.
-pub fn signed_counts(system: System, shifts: [Shift]) -> List<Int> {
-  in_order = shifts.sorted_by(shift => shift.figure_id)
+// The counts of the figures that the move shifts, in order, and negated if they fall.
+pub fn signed_counts(system: System, move: Move) -> List<Int> {
+  in_order = move.shifts.sorted_by(shift => shift.figure_id)
   in_order.map(shift => shift.amount * system.figures[shift.figure_id].count)
 }
 

@@ -46,9 +46,10 @@ fn Crossing.offer(edit self, star: FigureId, costs: [Price]) -> Move? {
 
 // The last resort, which always works: twice as many students of one school and category in every
 // table, along with their totals. Sums go cell by cell, so they all still hold.
-fn doubling(system: System, tables: [Table], star: Place) -> List<Shift> {
-  home = tables[star.at].names
-  within = tables[star.at].counts_within(star.cell).first() else panic("a star isn't 0")
+fn doubling(system: System, tables: [Table], star: FigureId, costs: [Price]) -> Move {
+  own = system.figures[star].places[0]
+  home = tables[own.at].names
+  within = tables[own.at].counts_within(own.cell).first() else panic("a star isn't 0")
   var doubled = Map<Size, Cell?>(), shifts = List<Shift>()
   for id, figure in system.figures {
     Place { at, cell } = figure.places[0]
@@ -66,7 +67,7 @@ fn doubling(system: System, tables: [Table], star: Place) -> List<Shift> {
     }
   }
 
-  shifts
+  Move.of(shifts, costs)
 }
 
 fn Plan.add_covers(edit self, star: Place, hidden: [Place]) {
@@ -99,17 +100,17 @@ fn Plan.add_group(edit self, tables: [Table], sums: [Sum]) {
     // It's worth a long search to keep the old writer's bytes.
     width = if has_hidden_more { usual_width } else { proving_width }
     offer = if edit crossing is some(searches) { searches.offer(star, finder.prices) } else { none }
-    shifts = match offer {
-      some(move) if move.price.is_free() => move.shifts
+    chosen = match offer {
+      some(move) if move.price.is_free() => move
       some(move) if has_hidden_more => finder.improved(star, move, usual_width)
       some(move) => finder.free_move(star, width) else finder.improved(star, move, usual_width)
       none => finder.free_move(star, width)
         else finder.cheap_move(star, usual_width)
-        else doubling(system, tables, figure.places[0])
+        else doubling(system, tables, star, finder.prices)
     }
 
     var changes = List<Change>(), hidden = List<Place>()
-    for shift in shifts {
+    for shift in chosen.shifts {
       places = system.figures[shift.figure_id].places
       is_safe[shift.figure_id] = true
       changes.extend(places.map(place => Change { place, amount: shift.amount }))

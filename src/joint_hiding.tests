@@ -1,6 +1,6 @@
 import random
 import ./counts { Count }
-import ./helpers { table_of }
+import ./helpers { check_move, table_of }
 import ./joint_snooper { Spot, can_move, known_stars }
 import ./releases { Crossing, Release, Shape, by_sex }
 
@@ -66,17 +66,15 @@ test "no star can be worked out, and more are added only if one could have been"
   expect kept >= 10
 }
 
-test "the last resort shifts its star and keeps every equation" (seed: u64) {
+test "the last resort is a true move of its star, in which every figure goes up" (seed: u64) {
   var rng = random.new(seed)
   release = draw_release(edit rng)
   system = System.of(release.tables, release.sums)
-  for star, figure in system.figures {
-    shifts = doubling(system, release.tables, figure.places[0])
-    amounts = Map.of(shifts, shift => (shift.figure_id, shift.amount))
-    expect amounts.has(star) and shifts.all(shift => shift.amount > 0)
-    expect system.equations.all(equation => {
-      equation.terms.sum(term => term.weight * (amounts.get(term.figure_id) else 0)) == 0
-    })
+  costs = Finder(system, release.tables).prices
+  for star in 0..system.figures.size {
+    move = doubling(system, release.tables, star, costs)
+    check_move(system, costs, star, move)
+    expect move.shifts.all(shift => shift.amount > 0)
   }
 }
 

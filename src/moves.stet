@@ -32,6 +32,14 @@ pub data Shift { figure_id: FigureId, amount: Int }
 
 pub data Move { shifts: List<Shift>, price: Price }
 
+// `prices` has one for each figure.
+pub fn Move.of(take shifts: List<Shift>, prices: [Price]) -> Move {
+  var price = Price {}
+  for shift in shifts { price = price.plus(prices[shift.figure_id]) }
+
+  Move { shifts, price }
+}
+
 // How far an equation is off.
 data Gap { equation: Size, amount: Int }
 
@@ -168,7 +176,7 @@ type Search {
   finder: read Finder,
   // Once a move is found, only a cheaper one is of interest.
   limit: Limit,
-  best: List<Shift>? = none,
+  best: Move? = none,
   work: Int = 0,
   // The least that this pass has paid for a set of gaps, with the star going up or else down.
   paid: Map<(Bool, List<Gap>), Price> = Map(),
@@ -180,7 +188,7 @@ fn Search.add(edit self, draft: Draft, step: Shift, edit found: List<(Rank, Draf
   @work += next.shifts.size + next.gaps.size
   if not @limit.allows(next.price) { return }
   if next.gaps.is_empty() {
-    (@best, @limit) = (next.shifts, Limit.below(next.price))
+    (@best, @limit) = (Move { shifts: next.shifts, price: next.price }, Limit.below(next.price))
   } else if @finder.rank(next, @limit) is some(rank) {
     found.push((rank, next))
   }
@@ -224,6 +232,8 @@ fn Search.narrowed(edit self, take found: List<(Rank, Draft)>, width: Int) -> Li
   kept
 }
 
+fn Search.has_free_move(self) -> Bool { @best is some(move) and move.price.is_free() }
+
 // Returns whether it left nothing untried.
 fn Search.pass(edit self, star: FigureId, width: Int, allowed: Int) -> Bool {
   max_work = @work + allowed
@@ -248,12 +258,10 @@ fn Search.pass(edit self, star: FigureId, width: Int, allowed: Int) -> Bool {
 }
 
 // Looks for the cheapest move of this star within the limit.
-pub fn Finder.move_within(edit self, star: FigureId, limit: Limit, max_width: Int) -> List<Shift>? {
+pub fn Finder.move_within(edit self, star: FigureId, limit: Limit, max_width: Int) -> Move? {
   var search = Search { finder: self, limit }, width = first_width
   while width <= max_width and (width <= assured_width or search.work < @reserve) {
-    if search.pass(star, width, work_allowed(width)) or search.limit == Limit.below(Price {}) {
-      break
-    }
+    if search.pass(star, width, work_allowed(width)) or search.has_free_move() { break }
 
     width *= 4
   }
@@ -264,13 +272,13 @@ pub fn Finder.move_within(edit self, star: FigureId, limit: Limit, max_width: In
 }
 
 // Looks for a move of this star that needs nothing more to be hidden.
-pub fn Finder.free_move(edit self, star: FigureId, max_width: Int) -> List<Shift>? {
+pub fn Finder.free_move(edit self, star: FigureId, max_width: Int) -> Move? {
   @move_within(star, free_only, max_width)
 }
 
 // Looks for the move of this star that needs the least to be hidden.
-pub fn Finder.cheap_move(edit self, star: FigureId, max_width: Int) -> List<Shift>? {
-  if @move_within(star, any_price, max_width) is some(shifts) { return shifts }
+pub fn Finder.cheap_move(edit self, star: FigureId, max_width: Int) -> Move? {
+  if @move_within(star, any_price, max_width) is some(move) { return move }
 
   // A move through dozens of tables is too long for the usual passes.
   var search = Search { finder: self, limit: any_price }
@@ -280,7 +288,7 @@ pub fn Finder.cheap_move(edit self, star: FigureId, max_width: Int) -> List<Shif
 
 // Looks for a move of this star that costs no more than the known one, and else returns that. Half
 // of the reserve is saved for the stars that would cost an overall Total row.
-pub fn Finder.improved(edit self, star: FigureId, known: Move, max_width: Int) -> List<Shift> {
-  if known.price.overall == 0 and @reserve < first_reserve / 2 { return known.shifts }
-  @move_within(star, Limit.at_most(known.price), max_width) else known.shifts
+pub fn Finder.improved(edit self, star: FigureId, known: Move, max_width: Int) -> Move {
+  if known.price.overall == 0 and @reserve < first_reserve / 2 { return known }
+  @move_within(star, Limit.at_most(known.price), max_width) else known
 }

@@ -7,8 +7,8 @@ fn first_move(girls: List<List<Count>>, boys: List<List<Count>>, is_free: Bool) 
   system = System.of(tables, given)
   star = first_small(system)
   var finder = Finder(system, tables)
-  shifts = try if is_free { finder.free_move(star, 64) } else { finder.cheap_move(star, 64) }
-  signed_counts(system, shifts)
+  move = try if is_free { finder.free_move(star, 64) } else { finder.cheap_move(star, 64) }
+  signed_counts(system, move)
 }
 
 test "a lone star has no free move, and its cheapest is in the tables with the fewest students" {

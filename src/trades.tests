@@ -10,7 +10,7 @@ fn first_trade(girls: List<List<Count>>, boys: List<List<Count>>) -> List<Int>? 
   system = System.of(tables, given)
   finder = Finder(system, tables, prices.reaches(tables, given))
   trade = try Trader(system, tables, given).trade(first_small(system), finder.prices)
-  signed_counts(system, trade.shifts)
+  signed_counts(system, trade)
 }
 
 test "a trade leaves all the totals alone if a second category lets it" {
