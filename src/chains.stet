@@ -6,7 +6,7 @@
 import ./counts { Cell, Table }
 import ./equations { Figure, FigureId, System }
 import ./moves { Finder, Move, Shift }
-import ./prices { Price, Reach, keeping_overall_rows }
+import ./prices { Price, Reaches, crossing_prices, keeping_overall_rows }
 import ./sums { Place }
 
 type Column { system: System, finder: Finder }
@@ -14,12 +14,12 @@ type Column { system: System, finder: Finder }
 pub type Chains {
   system: read System,
   tables: [Table],
-  reaches: Map<Size, Reach>,
+  reaches: Reaches,
   // Each category's is made when it's first needed.
   columns: Map<Text, Column> = Map(),
 }
 
-pub fn Chains.new(system: System, tables: [Table], reaches: Map<Size, Reach>) -> Chains {
+pub fn Chains.new(system: System, tables: [Table], take reaches: Reaches) -> Chains {
   Chains { system, tables, reaches }
 }
 
@@ -30,7 +30,7 @@ fn Chains.column(self, category: Str) -> Column {
       and (not source.is_total(place.cell) or @reaches[place.at] == :overall)
   }))
 
-  Column { finder: Finder(system, @tables, @reaches), system }
+  Column { finder: Finder(system, crossing_prices(system, @tables, @reaches)), system }
 }
 
 // How far each cell moves if these counts do, totals included.

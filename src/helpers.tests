@@ -40,7 +40,7 @@ pub fn signed_counts(system: System, move: Move) -> List<Int> {
 }
 
 // The move has to shift its star, keep every equation, and have its true price.
-pub fn check_move(system: System, costs: [Price], star: FigureId, move: Move) {
+pub fn check_move(system: System, prices: [Price], star: FigureId, move: Move) {
   amounts = Map.of(move.shifts, shift => (shift.figure_id, shift.amount))
   expect amounts.has(star) and amounts.size == move.shifts.size
   expect amounts.all((id, amount) => amount != 0 and system.figures[id].count + amount >= 1)
@@ -49,6 +49,6 @@ pub fn check_move(system: System, costs: [Price], star: FigureId, move: Move) {
   })
 
   var price = Price {}
-  for id, _ in amounts { price = price.plus(costs[id]) }
+  for id, _ in amounts { price = price.plus(prices[id]) }
   expect move.price == price
 }

@@ -7,7 +7,7 @@ import ./counts { Cell, Table }
 import ./equations { FigureId, System }
 import ./hiding { Cover }
 import ./moves { Finder, Move, Shift }
-import ./prices { Price, Reach }
+import ./prices { Price, crossing_prices, plain_prices, reaches_of }
 import ./sums { Change, Place, Sum }
 import ./trades { Trader }
 
@@ -37,16 +37,17 @@ fn do_cross(sums: [Sum]) -> Bool {
 // The searches that make the first offer where sums cross.
 type Crossing { trader: Trader, chains: Chains }
 
-fn Crossing.offer(edit self, star: FigureId, costs: [Price]) -> Move? {
-  trade = @trader.trade(star, costs)
+// A chain is only tried if no trade keeps the overall Total rows.
+fn Crossing.offer(edit self, star: FigureId, prices: [Price]) -> Move? {
+  trade = @trader.trade(star, prices)
   if trade?.price.overall == 0 { return trade }
-  chain = @chains.find(star, costs) else return trade
+  chain = @chains.find(star, prices) else return trade
   if trade is some(move) and move.price <= chain.price { move } else { chain }
 }
 
 // The last resort, which always works: twice as many students of one school and category in every
 // table, along with their totals. Sums go cell by cell, so they all still hold.
-fn doubling(system: System, tables: [Table], star: FigureId, costs: [Price]) -> Move {
+fn doubling(system: System, tables: [Table], star: FigureId, prices: [Price]) -> Move {
   own = system.figures[star].places[0]
   home = tables[own.at].names
   within = tables[own.at].counts_within(own.cell).first() else panic("a star isn't 0")
@@ -67,7 +68,67 @@ fn doubling(system: System, tables: [Table], star: FigureId, costs: [Price]) -> 
     }
   }
 
-  Move.of(shifts, costs)
+  Move.of(shifts, prices)
+}
+
+// How many drafts a search may keep at each step.
+const proving_width = 4096
+const usual_width = 256
+
+// The searches for one group of joined tables.
+type Searches {
+  system: read System,
+  tables: [Table],
+  // It also knows which figures are hidden so far, since those are free.
+  finder: Finder,
+  // It's none if the sums don't cross.
+  crossing: Crossing?,
+}
+
+fn Searches.new(system: System, tables: [Table], sums: [Sum]) -> Searches {
+  if not do_cross(sums) {
+    finder = Finder(system, plain_prices(system, tables))
+    return Searches { system, tables, finder, crossing: none }
+  }
+
+  reaches = reaches_of(tables, sums)
+  finder = Finder(system, crossing_prices(system, tables, reaches))
+  trader = Trader(system, tables, sums)
+  chains = Chains(system, tables, reaches)
+  Searches { system, tables, finder, crossing: Crossing { trader, chains } }
+}
+
+// As long as nothing further is hidden, the tables may yet keep the old writer's bytes, and that's
+// worth a long search for a free move.
+fn Searches.move_for(edit self, star: FigureId, has_hidden_more: Bool) -> Move {
+  if edit @crossing is some(crossing) and crossing.offer(star, @finder.prices) is some(offer) {
+    if offer.price.is_free() { return offer }
+    if not has_hidden_more and @finder.free_move(star, proving_width) is some(free) { return free }
+    return @finder.improved(star, offer, usual_width)
+  }
+
+  @finder.free_move(star, if has_hidden_more { usual_width } else { proving_width })
+    else @finder.cheap_move(star, usual_width)
+    else doubling(@system, @tables, star, @finder.prices)
+}
+
+// Hides the figures that the move shifts. Returns the cells that weren't hidden before.
+fn Searches.hide(edit self, move: Move) -> List<Place> {
+  var hidden = List<Place>()
+  for shift in move.shifts {
+    if @finder.hide(shift.figure_id) { hidden.extend(@system.figures[shift.figure_id].places) }
+  }
+
+  hidden
+}
+
+fn Plan.add_move(edit self, system: System, move: Move) {
+  var changes = List<Change>()
+  for Shift { figure_id, amount } in move.shifts {
+    for place in system.figures[figure_id].places { changes.push(Change { place, amount }) }
+  }
+
+  @moves.push(changes)
 }
 
 fn Plan.add_covers(edit self, star: Place, hidden: [Place]) {
@@ -77,49 +138,20 @@ fn Plan.add_covers(edit self, star: Place, hidden: [Place]) {
   }
 }
 
-// How many drafts a search may keep at each step.
-const proving_width = 4096
-const usual_width = 256
-
 fn Plan.add_group(edit self, tables: [Table], sums: [Sum]) {
   system = System.of(tables, sums)
-  var kept = Map<Size, Reach>(), crossing: Crossing? = none
-  if do_cross(sums) {
-    kept = prices.reaches(tables, sums)
-    crossing = Crossing {
-      trader: Trader(system, tables, sums),
-      chains: Chains(system, tables, kept),
-    }
-  }
-
-  var finder = Finder(system, tables, kept), is_safe = List.filled(system.figures.size, false)
-  var has_hidden_more = false
+  var searches = Searches(system, tables, sums)
+  var is_safe = List.filled(system.figures.size, false), has_hidden_more = false
   for star, figure in system.figures {
     if is_safe[star] or not counts.is_small(figure.count) { continue }
 
-    // It's worth a long search to keep the old writer's bytes.
-    width = if has_hidden_more { usual_width } else { proving_width }
-    offer = if edit crossing is some(searches) { searches.offer(star, finder.prices) } else { none }
-    chosen = match offer {
-      some(move) if move.price.is_free() => move
-      some(move) if has_hidden_more => finder.improved(star, move, usual_width)
-      some(move) => finder.free_move(star, width) else finder.improved(star, move, usual_width)
-      none => finder.free_move(star, width)
-        else finder.cheap_move(star, usual_width)
-        else doubling(system, tables, star, finder.prices)
-    }
+    move = searches.move_for(star, has_hidden_more)
+    for shift in move.shifts { is_safe[shift.figure_id] = true }
 
-    var changes = List<Change>(), hidden = List<Place>()
-    for shift in chosen.shifts {
-      places = system.figures[shift.figure_id].places
-      is_safe[shift.figure_id] = true
-      changes.extend(places.map(place => Change { place, amount: shift.amount }))
-      if finder.hide(shift.figure_id) { hidden.extend(places) }
-    }
-
-    @moves.push(changes)
-    @add_covers(figure.places[0], hidden)
+    hidden = searches.hide(move)
     if not hidden.is_empty() { has_hidden_more = true }
+    @add_move(system, move)
+    @add_covers(figure.places[0], hidden)
   }
 }
 

@@ -70,10 +70,10 @@ test "the last resort is a true move of its star, in which every figure goes up"
   var rng = random.new(seed)
   release = draw_release(edit rng)
   system = System.of(release.tables, release.sums)
-  costs = Finder(system, release.tables).prices
+  prices = plain_prices(system, release.tables)
   for star in 0..system.figures.size {
-    move = doubling(system, release.tables, star, costs)
-    check_move(system, costs, star, move)
+    move = doubling(system, release.tables, star, prices)
+    check_move(system, prices, star, move)
     expect move.shifts.all(shift => shift.amount > 0)
   }
 }
@@ -119,7 +119,7 @@ test "a search finds that a finished release needs nothing more" {
     release = releases.draw(edit rng, shape, (30, 4), mixes[3], is_by_district: shape == :nested)
     system = System.of(release.tables, release.sums)
     stars = Set.of(small_spots(release) + further_spots(release))
-    var finder = Finder(system, release.tables), hidden = List<Size>()
+    var finder = Finder(system, plain_prices(system, release.tables)), hidden = List<Size>()
     for id, figure in system.figures {
       if stars.has(spot(figure.places[0])) { hidden.push(id) }
     }

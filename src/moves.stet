@@ -6,9 +6,9 @@
 // the star by one, picks an equation that's then off, and tries each figure that would bring it
 // nearer, until none is off. Each step keeps only the most promising drafts, and the search starts
 // again with more of them while it may do more work.
-import ./counts { Count, Table }
+import ./counts { Count }
 import ./equations { Equation, FigureId, System }
-import ./prices { Limit, Price, Reach, any_price, free_only }
+import ./prices { Limit, Price, any_price, free_only }
 
 // Drafts are ranked by this and not by their prices, or one that needs a total would never be kept.
 fn bulk_of(price: Price) -> Int { 20 * price.cells + 40 * price.totals }
@@ -80,11 +80,8 @@ pub type Finder {
   reserve: Int = first_reserve,
 }
 
-pub fn Finder.new(system: System, tables: [Table], kept: Map<Size, Reach> = Map()) -> Finder {
-  prices = system.figures.map(figure => {
-    if counts.is_small(figure.count) { Price {} } else { Price.of(figure, tables, kept) }
-  })
-
+// `prices` has one for each figure.
+pub fn Finder.new(system: System, take prices: List<Price>) -> Finder {
   var effects = List.filled(prices.size, List<Gap>())
   var steps = List.filled(2 * system.equations.size, List<Shift>())
   for equation, Equation { terms, .. } in system.equations {

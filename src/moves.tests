@@ -1,4 +1,5 @@
 import ./helpers { first_small, signed_counts }
+import ./prices { plain_prices }
 import ./releases { Release, by_sex }
 
 // The move is of the first small count in All, Girls and Boys.
@@ -6,7 +7,7 @@ fn first_move(girls: List<List<Count>>, boys: List<List<Count>>, is_free: Bool) 
   Release { tables, sums: given } = by_sex(girls, boys)
   system = System.of(tables, given)
   star = first_small(system)
-  var finder = Finder(system, tables)
+  var finder = Finder(system, plain_prices(system, tables))
   move = try if is_free { finder.free_move(star, 64) } else { finder.cheap_move(star, 64) }
   signed_counts(system, move)
 }

@@ -1,7 +1,7 @@
 // What it costs to hide cells of tables that sums join.
 import ./counts { Table }
-import ./equations { Figure }
-import ./sums { Sum }
+import ./equations { System }
+import ./sums { Place, Sum }
 
 // What would be newly hidden. The fields are compared in order, so totals are the last resort.
 pub data Price {
@@ -35,6 +35,9 @@ pub fn Limit.allows(self, price: Price) -> Bool { price < @ceiling }
 // The Total rows of a district or a region are local, and those of the state are overall.
 pub type Reach = overall | local
 
+// Each table's reach, by its position.
+pub type Reaches = Map<Size, Reach>
+
 // Whether each school has students in only one of the parts, as when they're districts.
 fn is_by_area(sum: Sum, tables: [Table]) -> Bool {
   var seen = Set<Text>()
@@ -47,22 +50,38 @@ fn is_by_area(sum: Sum, tables: [Table]) -> Bool {
   true
 }
 
-pub fn reaches(tables: [Table], given: [Sum]) -> Map<Size, Reach> {
+pub fn reaches_of(tables: [Table], given: [Sum]) -> Reaches {
   local = Set.of(given.filter(sum => is_by_area(sum, tables)).flat_map(sum => sum.parts))
   Map.of(sums.members(given).keys(), at => (at, if local.has(at) { Reach.local } else { :overall }))
 }
 
-// `kept` has the tables whose Total rows matter more than other totals.
-pub fn Price.of(figure: Figure, tables: [Table], kept: Map<Size, Reach>) -> Price {
-  var price = Price { cells: figure.places.size, students: figure.places.size * figure.count }
-  for place in figure.places {
-    price.totals += Int(tables[place.at].is_total(place.cell))
-    if place.cell.row < tables[place.at].names.schools.size { continue }
-    price.overall += Int(kept.get(place.at) is some(:overall))
-    price.local += Int(kept.get(place.at) is some(:local))
+// A price for each figure, with no Total row kept. A small count is hidden already, so it's free.
+pub fn plain_prices(system: System, tables: [Table]) -> List<Price> {
+  system.figures.map(figure => {
+    if counts.is_small(figure.count) { return Price {} }
+    Price {
+      totals: figure.places.count(place => tables[place.at].is_total(place.cell)),
+      cells: figure.places.size,
+      students: figure.places.size * figure.count,
+    }
+  })
+}
+
+// The same for sums that cross, where Total rows matter more than other totals.
+pub fn crossing_prices(system: System, tables: [Table], reaches: Reaches) -> List<Price> {
+  var prices = plain_prices(system, tables)
+  for id, figure in system.figures {
+    if prices[id].is_free() { continue }
+    for Place { at, cell } in figure.places {
+      if cell.row < tables[at].names.schools.size { continue }
+      match reaches[at] {
+        :overall => prices[id].overall += 1
+        :local => prices[id].local += 1
+      }
+    }
   }
 
-  price
+  prices
 }
 
 pub fn Price.plus(self, other: Price) -> Price {

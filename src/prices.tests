@@ -3,7 +3,7 @@ import ./releases { by_sex }
 
 fn reaches_of_parts(one: List<List<Count>>, other: List<List<Count>>) -> List<Reach> {
   release = by_sex(one, other)
-  found = reaches(release.tables, release.sums)
+  found = reaches_of(release.tables, release.sums)
   [0, 1, 2].map(at => found[at])
 }
 

@@ -1,15 +1,15 @@
 import random
 import ./counts { Count }
 import ./helpers { check_move, first_small, signed_counts }
-import ./moves { Finder }
+import ./prices { crossing_prices, reaches_of }
 import ./releases { Release, by_sex }
 
 // The trade is of the first small count in All, Girls and Boys.
 fn first_trade(girls: List<List<Count>>, boys: List<List<Count>>) -> List<Int>? {
   Release { tables, sums: given } = by_sex(girls, boys)
   system = System.of(tables, given)
-  finder = Finder(system, tables, prices.reaches(tables, given))
-  trade = try Trader(system, tables, given).trade(first_small(system), finder.prices)
+  prices = crossing_prices(system, tables, reaches_of(tables, given))
+  trade = try Trader(system, tables, given).trade(first_small(system), prices)
   signed_counts(system, trade)
 }
 
@@ -35,11 +35,11 @@ test "a trade is a true move of its star" (seed: u64) {
   var rng = random.new(seed)
   Release { tables, sums: given } = releases.draw_any_crossing(edit rng)
   system = System.of(tables, given)
-  costs = Finder(system, tables, prices.reaches(tables, given)).prices
+  prices = crossing_prices(system, tables, reaches_of(tables, given))
   trader = Trader(system, tables, given)
   for star, figure in system.figures {
-    if counts.is_small(figure.count) and trader.trade(star, costs) is some(move) {
-      check_move(system, costs, star, move)
+    if counts.is_small(figure.count) and trader.trade(star, prices) is some(move) {
+      check_move(system, prices, star, move)
     }
   }
 }
