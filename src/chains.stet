@@ -4,6 +4,7 @@
 // It asks moves.stet, but gives it only one category's counts and the overall totals of those, so
 // that it has little room to stray. The other totals then follow from the counts.
 import ./counts { Cell, Table }
+import ./effort
 import ./equations { Figure, FigureId, System }
 import ./moves { Finder, Move, Shift }
 import ./prices { Price, Reaches, crossing_prices, keeping_overall_rows }
@@ -60,8 +61,6 @@ fn shifts_of(system: System, amounts: Map<Place, Int>) -> List<Shift> {
   shifts
 }
 
-const max_width = 64
-
 // `prices` has one for each figure.
 pub fn Chains.find(edit self, star: FigureId, prices: [Price]) -> Move? {
   place = @system.figures[star].places[0]
@@ -73,7 +72,7 @@ pub fn Chains.find(edit self, star: FigureId, prices: [Price]) -> Move? {
     count = Place { ..place, cell }
     id = column.system.figures.find_where(figure => figure.places.has(count))
       else panic("a count is in its column")
-    move = column.finder.move_within(id, keeping_overall_rows, max_width) else continue
+    move = column.finder.move_within(id, keeping_overall_rows, effort.chain_width) else continue
     amounts = with_totals(@tables, column.system.figures, move.shifts)
 
     // The count may have moved within the total that's the star.

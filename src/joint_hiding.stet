@@ -1,9 +1,11 @@
 // Chooses the further cells to hide in tables that sums join. Each small count in turn gets a move
 // from moves.stet, and the figures that the move shifts are hidden. Where sums cross, Total rows
 // cost more than other totals, and trades.stet or chains.stet makes the first offer.
+// effort.stet says how hard each of them tries.
 import graph
 import ./chains { Chains }
 import ./counts { Cell, Table }
+import ./effort { proving_width, usual_width }
 import ./equations { FigureId, System }
 import ./hiding { Cover }
 import ./moves { Finder, Move, Shift }
@@ -70,10 +72,6 @@ fn doubling(system: System, tables: [Table], star: FigureId, prices: [Price]) ->
 
   Move.of(shifts, prices)
 }
-
-// How many drafts a search may keep at each step.
-const proving_width = 4096
-const usual_width = 256
 
 // The searches for one group of joined tables.
 type Searches {

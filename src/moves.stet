@@ -5,13 +5,19 @@
 // shift a figure by more than one, and no quick method is known that's always right. So this shifts
 // the star by one, picks an equation that's then off, and tries each figure that would bring it
 // nearer, until none is off. Each step keeps only the most promising drafts, and the search starts
-// again with more of them while it may do more work.
+// again with more of them for as long as effort.stet allows.
 import ./counts { Count }
+import ./effort
 import ./equations { Equation, FigureId, System }
 import ./prices { Limit, Price, any_price, free_only }
 
-// Drafts are ranked by this and not by their prices, or one that needs a total would never be kept.
-fn bulk_of(price: Price) -> Int { 20 * price.cells + 40 * price.totals }
+// Drafts are ranked by their bulk and not by their prices, or one that needs a total would never be
+// kept. A total is also a cell, so it has the bulk of three counts. That ratio is a rule of thumb:
+// a total should be worth a short detour, and not a long one. The unit is 20 so that a cell's bulk
+// can be halved, and a total's 60 shared among up to six sums, with nothing lost to rounding.
+const cell_bulk = 20
+
+fn bulk_of(price: Price) -> Int { cell_bulk * (price.cells + 2 * price.totals) }
 
 // An open gap counts for as much as a total, or a draft would sooner wander through the stars for
 // nothing than pay to close it. But a figure that's in many sums opens a gap in each, so those
@@ -53,19 +59,6 @@ fn Draft.shift_of(self, id: FigureId) -> Int {
   @shifts.first_where(shift => shift.figure_id == id)?.amount else 0
 }
 
-// Work is counted in the shifts and gaps of the drafts that are made, and not timed, so that the
-// same counts always get the same stars. A million takes about a fiftieth of a second.
-const first_reserve = 100_000_000
-const reserve_per_search = 5000
-const last_try_work = 5_000_000
-
-fn work_allowed(width: Int) -> Int { 50_000 + 2000 * width }
-
-const first_width = 4
-
-// Passes of up to this width are made even if the reserve has run out.
-const assured_width = 16
-
 pub type Finder {
   counts: List<Count>,
   // A figure that's hidden costs nothing.
@@ -77,7 +70,7 @@ pub type Finder {
   steps: List<List<Shift>>,
   gap_bulks: List<Int>,
   // The work that's left for wide passes, which all the searches share.
-  reserve: Int = first_reserve,
+  reserve: Int = effort.first_reserve,
 }
 
 // `prices` has one for each figure.
@@ -245,9 +238,8 @@ fn Search.pass(edit self, star: FigureId, width: Int, allowed: Int) -> Bool {
 
   while not found.is_empty() {
     if @work > max_work { return false }
-    for place, draft in @narrowed(replace(edit found, []), width) {
-      // A column may have thousands of cells, so the best drafts get to try the most.
-      @extend(draft, 8 + 4 * width / (place + 1), edit found)
+    for ahead, draft in @narrowed(replace(edit found, []), width) {
+      @extend(draft, effort.steps_allowed(width, ahead), edit found)
     }
   }
 
@@ -256,15 +248,15 @@ fn Search.pass(edit self, star: FigureId, width: Int, allowed: Int) -> Bool {
 
 // Looks for the cheapest move of this star within the limit.
 pub fn Finder.move_within(edit self, star: FigureId, limit: Limit, max_width: Int) -> Move? {
-  var search = Search { finder: self, limit }, width = first_width
-  while width <= max_width and (width <= assured_width or search.work < @reserve) {
-    if search.pass(star, width, work_allowed(width)) or search.has_free_move() { break }
+  var search = Search { finder: self, limit }, width = effort.first_width
+  while width <= max_width and (width <= effort.assured_width or search.work < @reserve) {
+    if search.pass(star, width, effort.work_allowed(width)) or search.has_free_move() { break }
 
-    width *= 4
+    width *= effort.widening
   }
 
   (best, work) = (take search.best, search.work)
-  @reserve = max(@reserve - work, 0) + reserve_per_search
+  @reserve = max(@reserve - work, 0) + effort.reserve_per_search
   best
 }
 
@@ -277,15 +269,13 @@ pub fn Finder.free_move(edit self, star: FigureId, max_width: Int) -> Move? {
 pub fn Finder.cheap_move(edit self, star: FigureId, max_width: Int) -> Move? {
   if @move_within(star, any_price, max_width) is some(move) { return move }
 
-  // A move through dozens of tables is too long for the usual passes.
   var search = Search { finder: self, limit: any_price }
-  _ = search.pass(star, first_width, last_try_work)
+  _ = search.pass(star, effort.first_width, effort.last_try_work)
   search.best
 }
 
-// Looks for a move of this star that costs no more than the known one, and else returns that. Half
-// of the reserve is saved for the stars that would cost an overall Total row.
+// Looks for a move of this star that costs no more than the known one, and else returns that.
 pub fn Finder.improved(edit self, star: FigureId, known: Move, max_width: Int) -> Move {
-  if known.price.overall == 0 and @reserve < first_reserve / 2 { return known }
+  if known.price.overall == 0 and @reserve < effort.reserve_for_overall_rows { return known }
   @move_within(star, Limit.at_most(known.price), max_width) else known
 }

@@ -4,6 +4,7 @@
 // Where sums cross, a move has dozens of cells, and moves.stet strays as it adds them one by one.
 // But a trade has the same corners in every table, so each step here adds a whole table.
 import ./counts { Cell, Table }
+import ./effort
 import ./equations { FigureId, System }
 import ./moves { Move, Shift }
 import ./prices { Limit, Price, any_price, keeping_overall_rows }
@@ -124,12 +125,6 @@ fn Draft.opened_by(self, step: Step, grid: Grid) -> Int? {
   opened
 }
 
-// Once there's a trade, only a few more starts are tried, and each try makes only a few drafts.
-const drafts_to_find = 200
-const drafts_to_improve = 16
-const starts_to_improve = 3
-const partners_at_once = 16
-
 type Search {
   trader: read Trader,
   prices: [Price],
@@ -209,7 +204,10 @@ fn Search.extend(edit self, draft: Draft, corners: Corners, only: Int?) {
 
   options.sort_by(((opened, step)) => (opened, step.price))
   for (_, step) in options {
-    if @drafts >= if @best is none { drafts_to_find } else { drafts_to_improve } { return }
+    if @drafts >= if @best is none { effort.drafts_to_find } else { effort.drafts_to_improve } {
+      return
+    }
+
     if not @limit.allows(draft.price.plus(step.price)) { continue }
     @drafts += 1
     @extend(draft.after(step, trader.grids[step.at]), corners, only)
@@ -236,7 +234,7 @@ fn Search.try_corners(edit self, own: Place, partners: [Size?], seconds: [Size?]
   }
 
   starts.sort_by(start => start.1.price)
-  var spare = starts_to_improve
+  var spare = effort.starts_to_improve
   for (corners, step) in starts {
     if not @limit.allows(step.price) or spare == 0 { return }
 
@@ -278,9 +276,9 @@ fn Search.try_count(edit self, own: Place) {
   for level, Place { at, cell } in areas {
     grid = trader.grids[at]
     height = grid.schools.size
-    for first in 1..height by partners_at_once {
+    for first in 1..height by effort.partners_at_once {
       var partners = List<Size?>()
-      for offset in first..min(first + partners_at_once, height) {
+      for offset in first..min(first + effort.partners_at_once, height) {
         row = (cell.row + offset) % height
         if grid.figure_ids[row][cell.column] is not none { partners.push(grid.schools[row]) }
       }
