@@ -3,6 +3,7 @@
 //
 // Where sums cross, a move has dozens of cells, and moves.stet strays as it adds them one by one.
 // But a trade has the same corners in every table, so each step here adds a whole table.
+import ./corners { Corner, Line, Mask, effects_of, first_in }
 import ./counts { Cell, Table }
 import ./effort
 import ./equations { FigureId, System }
@@ -71,23 +72,45 @@ pub fn Trader.new(system: System, tables: [Table], given: [Sum]) -> Trader {
   Trader { system, tables, grids, members }
 }
 
-// The first school goes up in the first category and down in the second, and the other school does
-// the opposite. With no second category, the schools' totals change. With no second school, the
-// Total rows do.
-data Corners { schools: [Size?; 2], categories: [Size?; 2] }
+// A trade's two schools or its two categories, by their numbers. The star is in its own.
+data Pair { own: Size, other: Size? }
 
-// Some of the corners, with a bit for each. The first school's are the low two.
-type Mask = u8
-
-// One table's share of a trade. `amount` is -1 if it's the other way round there. A corner that's 0
-// in this table is left out, and so changes its totals.
-data Step {
-  at: Size,
-  amount: Int,
-  mask: Mask = 0,
-  shifts: List<Shift> = [],
-  price: Price = Price {},
+table Pair.at(self, line: Line) -> Size? {
+  _ | :own   => @own
+  _ | :other => @other
+  _ | :total => none
 }
+
+data Trade { schools: Pair, categories: Pair }
+
+// Where a pair and the totals are among a table's rows or its columns. The table may lack either.
+data Positions { own: Size?, other: Size?, total: Size }
+
+fn Positions.of(pair: Pair, by_number: Map<Size, Size>) -> Positions {
+  other = if pair.other is some(number) { by_number.get(number) } else { none }
+  Positions { own: by_number.get(pair.own), other, total: by_number.size }
+}
+
+table Positions.at(self, line: Line) -> Size? {
+  _ | :own   => @own
+  _ | :other => @other
+  _ | :total => @total
+}
+
+fn Grid.corners_with_students(self, rows: Positions, columns: Positions) -> Mask {
+  var mask: Mask = 0
+  for corner in Corner.all {
+    row = rows.at(corner.row) else continue
+    column = columns.at(corner.column) else continue
+    if @figure_ids[row][column] is not none { mask |= corner.bit }
+  }
+
+  mask
+}
+
+// One table's share of a trade. `amount` is -1 if it's the other way round there. `mask` has the
+// corners that aren't 0 there.
+data Step { at: Size, amount: Int, mask: Mask, shifts: List<Shift> = [], price: Price = Price {} }
 
 // The corners at which a sum has been made too high, and too low. It holds if they're the same.
 data Balance { sum: Size, high: Mask = 0, low: Mask = 0 }
@@ -136,112 +159,113 @@ type Search {
   drafts: Int = 0,
 }
 
+fn Search.can_afford(self, draft: Draft, step: Step) -> Bool {
+  @limit.allows(draft.price.plus(step.price))
+}
+
+fn Search.drafts_allowed(self) -> Int {
+  if @best is none { effort.drafts_to_find } else { effort.drafts_to_improve }
+}
+
 // Returns none if the step would take a count below 1, or disagrees with the draft.
-fn Search.step(self, draft: Draft, corners: Corners, at: Size, amount: Int) -> Step? {
-  grid = @trader.grids[at]
-  var step = Step { at, amount }, rows = [grid.schools.size; 3], columns = [grid.categories.size; 3]
-  var amounts = [[0; 3]; 3]
-  for r in 0..2 {
-    rows[r] = grid.rows.get(corners.schools[r] else continue) else continue
-    for c in 0..2 {
-      columns[c] = grid.columns.get(corners.categories[c] else continue) else continue
-      if grid.figure_ids[rows[r]][columns[c]] is none { continue }
+fn Search.step(self, draft: Draft, trade: Trade, at: Size, amount: Int) -> Step? {
+  (grid, source) = (@trader.grids[at], @trader.tables[at])
+  rows = Positions.of(trade.schools, grid.rows)
+  columns = Positions.of(trade.categories, grid.columns)
+  var step = Step { at, amount, mask: grid.corners_with_students(rows, columns) }
+  for effect in effects_of(step.mask) {
+    row = rows.at(effect.row) else panic("a corner with students has a row")
+    column = columns.at(effect.column) else panic("a corner with students has a column")
+    id = grid.figure_ids[row][column] else panic("a total of students isn't 0")
+    shift = Shift { figure_id: id, amount: amount * effect.amount }
+    if source.figures[row][column] + shift.amount < 1 { return none }
 
-      step.mask |= u8(1) << (2 * r + c)
-      for (row, column) in [(r, c), (r, 2), (2, c), (2, 2)] {
-        amounts[row][column] += if r == c { amount } else { -amount }
-      }
-    }
-  }
-
-  for r, row in rows {
-    for c, column in columns {
-      if amounts[r][c] == 0 { continue }
-      id = grid.figure_ids[row][column] else panic("a total of students isn't 0")
-      if @trader.tables[at].figures[row][column] + amounts[r][c] < 1 { return none }
-
-      // Cells of other tables, or of this one, may be the same figure.
-      earlier = draft.shifts.first_where(shift => shift.figure_id == id)
-        else step.shifts.first_where(shift => shift.figure_id == id)
-      if earlier is some(shift) {
-        if shift.amount != amounts[r][c] { return none }
-      } else {
-        step.shifts.push(Shift { figure_id: id, amount: amounts[r][c] })
-        step.price = step.price.plus(@prices[id])
-      }
+    // Cells of other tables, or of this one, may be the same figure.
+    found = draft.shifts.first_where(earlier => earlier.figure_id == id)
+      else step.shifts.first_where(earlier => earlier.figure_id == id)
+    if found is some(earlier) {
+      if earlier != shift { return none }
+    } else {
+      step.shifts.push(shift)
+      step.price = step.price.plus(@prices[id])
     }
   }
 
   step
 }
 
-// Mends the sum that leaves the least choice, in each way that it can. If `only` is given, every
-// step has to have that amount.
-fn Search.extend(edit self, draft: Draft, corners: Corners, only: Int?) {
-  trader = @trader
-  var gaps = List<(Balance, Mask, [Member])>()
-  for balance in draft.balances {
-    off = balance.high ^ balance.low
-    if off == 0 { continue }
-    corner = u8(1) << off.trailing_zeros()
-    school = corners.schools[Int(corner > 2)] else panic("a corner has a school")
-    gaps.push((balance, corner, trader.members[(balance.sum, school)][..]))
+// A corner at which a sum is off, and the tables of that sum that might mend it.
+type Gap { corner: Corner, is_high: Bool, members: [Member] }
+
+// The gap that leaves the least choice. Returns none if every sum holds.
+fn Trader.narrowest_gap(self, draft: Draft, trade: Trade) -> Gap? {
+  from self
+
+  var gaps = List<Gap>()
+  for Balance { sum, high, low } in draft.balances {
+    corner = first_in(high ^ low) else continue
+    school = trade.schools.at(corner.row) else panic("a corner has a school")
+    gaps.push(Gap { corner, is_high: corner.is_in(high), members: @members[(sum, school)] })
   }
 
-  (balance, corner, members) = gaps.min_by(gap => gap.2.size) else {
+  gaps.min_by(gap => gap.members.size)
+}
+
+// Mends the narrowest gap in each way that it can, and first in those that leave the fewest sums
+// off. If `only` is given, every step has to have that amount.
+fn Search.extend(edit self, draft: Draft, trade: Trade, only: Int?) {
+  trader = @trader
+  gap = trader.narrowest_gap(draft, trade) else {
     (@best, @limit) = (Move { shifts: draft.shifts, price: draft.price }, Limit.below(draft.price))
     return
   }
 
   var options = List<(Int, Step)>()
-  for Member { at, weight, .. } in members {
-    amount = if (balance.high & corner) != 0 { -weight } else { weight }
+  for Member { at, weight, .. } in gap.members {
+    amount = if gap.is_high { -weight } else { weight }
     if only is some(wanted) and amount != wanted { continue }
-    step = @step(draft, corners, at, amount) else continue
-    if (step.mask & corner) == 0 or not @limit.allows(draft.price.plus(step.price)) { continue }
+    step = @step(draft, trade, at, amount) else continue
+    if not gap.corner.is_in(step.mask) or not @can_afford(draft, step) { continue }
     options.push((draft.opened_by(step, trader.grids[at]) else continue, step))
   }
 
   options.sort_by(((opened, step)) => (opened, step.price))
   for (_, step) in options {
-    if @drafts >= if @best is none { effort.drafts_to_find } else { effort.drafts_to_improve } {
-      return
-    }
-
-    if not @limit.allows(draft.price.plus(step.price)) { continue }
+    if @drafts >= @drafts_allowed() { return }
+    if not @can_afford(draft, step) { continue }
     @drafts += 1
-    @extend(draft.after(step, trader.grids[step.at]), corners, only)
+    @extend(draft.after(step, trader.grids[step.at]), trade, only)
   }
 }
 
 // Tries to trade the count at `own` with each of these schools, and to make up for it in each of
 // these categories. The cheapest first steps go first.
-fn Search.try_corners(edit self, own: Place, partners: [Size?], seconds: [Size?]) {
+fn Search.try_trades(edit self, own: Place, partners: [Size?], seconds: [Size?]) {
   grid = @trader.grids[own.at]
-  var starts = List<(Corners, Step)>()
+  var starts = List<(Trade, Step)>()
   for partner in partners {
     for second in seconds {
-      corners = Corners {
-        schools: [grid.schools[own.cell.row], partner],
-        categories: [grid.categories[own.cell.column], second],
+      trade = Trade {
+        schools: Pair { own: grid.schools[own.cell.row], other: partner },
+        categories: Pair { own: grid.categories[own.cell.column], other: second },
       }
 
       for amount in [1, -1] {
-        step = @step(Draft {}, corners, own.at, amount) else continue
-        if step.shifts.any(shift => shift.figure_id == @star) { starts.push((corners, step)) }
+        step = @step(Draft {}, trade, own.at, amount) else continue
+        if step.shifts.any(shift => shift.figure_id == @star) { starts.push((trade, step)) }
       }
     }
   }
 
-  starts.sort_by(start => start.1.price)
+  starts.sort_by(((_, step)) => step.price)
   var spare = effort.starts_to_improve
-  for (corners, step) in starts {
+  for (trade, step) in starts {
     if not @limit.allows(step.price) or spare == 0 { return }
 
     // Moving one student seldom meets a dead end, but often hides more than moving two.
     for only in [some(step.amount), none] {
       @drafts = 0
-      @extend(Draft {}.after(step, grid), corners, only)
+      @extend(Draft {}.after(step, grid), trade, only)
     }
 
     if @best is not none { spare -= 1 }
@@ -272,7 +296,7 @@ fn Search.try_count(edit self, own: Place) {
     .sorted_by(place => trader.grids[place.at].extent)
 
   seconds = trader.seconds(own)
-  @try_corners(own, [none], seconds)
+  @try_trades(own, [none], seconds)
   for level, Place { at, cell } in areas {
     grid = trader.grids[at]
     height = grid.schools.size
@@ -284,7 +308,7 @@ fn Search.try_count(edit self, own: Place) {
       }
 
       // A second category only saves schools' totals, which isn't worth a long search.
-      @try_corners(own, partners, if first == 1 { seconds[..] } else { seconds[..1] })
+      @try_trades(own, partners, if first == 1 { seconds[..] } else { seconds[..1] })
       if @best?.price.local == 0 { return }
       if @best is not none and level > 0 { break }
     }
@@ -301,7 +325,7 @@ pub fn Trader.trade(self, star: FigureId, prices: [Price]) -> Move? {
   // If an overall Total row has to change, a partner would only add stars.
   if search.best is none {
     search.limit = any_price
-    for own in within { search.try_corners(own, [none], @seconds(own)) }
+    for own in within { search.try_trades(own, [none], @seconds(own)) }
   }
 
   search.best
