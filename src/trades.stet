@@ -285,33 +285,64 @@ fn Trader.seconds(self, own: Place) -> List<Size?> {
   seconds
 }
 
-// Looks for a partner in the count's district, then in its region, and so on, until no Total row
-// would be hidden. It starts with the schools that come next. Beyond the district, it only goes on
-// to the rest if it has no trade at all.
-fn Search.try_count(edit self, own: Place) {
+// The count's places in its district, its region and so on, from the smallest table to the largest.
+fn Trader.areas(self, own: Place) -> List<Place> {
+  id = @grids[own.at].figure_ids[own.cell.row][own.cell.column] else panic("it isn't 0")
+  @system.figures[id].places
+    .filter(place => not @tables[place.at].is_total(place.cell))
+    .sorted_by(place => @grids[place.at].extent)
+}
+
+// A batch of the schools that have students in the count's category. It begins this many rows below
+// the count, and goes round from the last row to the first.
+fn Trader.partners(self, area: Place, distance: Int) -> List<Size?> {
+  grid = @grids[area.at]
+  var partners = List<Size?>()
+  for offset in distance..min(distance + effort.partners_at_once, grid.schools.size) {
+    row = (area.cell.row + offset) % grid.schools.size
+    if grid.figure_ids[row][area.cell.column] is not none { partners.push(grid.schools[row]) }
+  }
+
+  partners
+}
+
+// When to stop looking for a partner in an area.
+type Goal = any_trade | total_rows_kept
+
+fn Search.has_reached(self, goal: Goal) -> Bool {
+  match goal {
+    :any_trade => @best is not none
+    :total_rows_kept => @best?.price.local == 0
+  }
+}
+
+// Tries the schools that come next after the count's, and then the area's others until it reaches
+// the goal. Returns whether the search is over, because it has tried some and keeps the Total rows.
+fn Search.try_area(edit self, own: Place, area: Place, seconds: [Size?], goal: Goal) -> Bool {
   trader = @trader
-  id = trader.grids[own.at].figure_ids[own.cell.row][own.cell.column] else panic("it isn't 0")
-  areas = trader.system.figures[id].places
-    .filter(place => not trader.tables[place.at].is_total(place.cell))
-    .sorted_by(place => trader.grids[place.at].extent)
+  height = trader.grids[area.at].schools.size
+  if height == 1 { return false }
 
-  seconds = trader.seconds(own)
-  @try_trades(own, [none], seconds)
-  for level, Place { at, cell } in areas {
-    grid = trader.grids[at]
-    height = grid.schools.size
-    for first in 1..height by effort.partners_at_once {
-      var partners = List<Size?>()
-      for offset in first..min(first + effort.partners_at_once, height) {
-        row = (cell.row + offset) % height
-        if grid.figure_ids[row][cell.column] is not none { partners.push(grid.schools[row]) }
-      }
+  @try_trades(own, trader.partners(area, distance: 1), seconds)
 
-      // A second category only saves schools' totals, which isn't worth a long search.
-      @try_trades(own, partners, if first == 1 { seconds[..] } else { seconds[..1] })
-      if @best?.price.local == 0 { return }
-      if @best is not none and level > 0 { break }
-    }
+  // A second category only saves schools' totals, which isn't worth a long search.
+  for distance in 1 + effort.partners_at_once..height by effort.partners_at_once {
+    if @has_reached(goal) { break }
+    @try_trades(own, trader.partners(area, distance), seconds: [none])
+  }
+
+  @has_reached(:total_rows_kept)
+}
+
+// Tries the count with no partner, then with those in its district, then in its region, and so on.
+fn Search.try_count(edit self, own: Place) {
+  seconds = @trader.seconds(own)
+  @try_trades(own, partners: [none], seconds)
+
+  areas = @trader.areas(own)
+  if @try_area(own, areas[0], seconds, goal: :total_rows_kept) { return }
+  for wider in areas[1..] {
+    if @try_area(own, wider, seconds, goal: :any_trade) { return }
   }
 }
 
@@ -325,7 +356,7 @@ pub fn Trader.trade(self, star: FigureId, prices: [Price]) -> Move? {
   // If an overall Total row has to change, a partner would only add stars.
   if search.best is none {
     search.limit = any_price
-    for own in within { search.try_trades(own, [none], @seconds(own)) }
+    for own in within { search.try_trades(own, partners: [none], @seconds(own)) }
   }
 
   search.best
