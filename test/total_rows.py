@@ -1,17 +1,13 @@
 #!/usr/bin/env python3
 """Runs the built program on releases whose sums cross, and checks that Total rows are shown."""
 import itertools
-import os
 import random
 import re
-import subprocess
 import sys
-from pathlib import Path
 
 sys.dont_write_bytecode = True
-sys.path.insert(0, str(Path(__file__).resolve().parent.parent / "legacy"))
 
-import old_reader
+from harness import added, publish
 
 # Each way to split a school, with its groups' shares of the students.
 SHARES = {
@@ -24,7 +20,9 @@ SHARES = {
 GROUPS = {way: [f"{way}{at}" for at in range(len(shares))] for way, shares in SHARES.items()}
 ALL_GROUPS = ["All", *itertools.chain(*GROUPS.values())]
 
-# Each group's four counts in each of 12 schools.
+# Each group's four counts in each of 12 schools. The owner reported this very release, in which 52
+# of the 80 cells in the state's Total rows were starred. It came as a file, with no seed to draw it
+# from, so it's written out.
 TWELVE_SCHOOLS = """
 All         13 39 20 24, 9 53 60 11, 5 28 47 19, 12 72 65 16, 48 67 205 15, 52 120 227 91,
             7 10 45 11, 9 60 38 13, 13 50 122 5, 110 19 132 59, 12 11 50 10, 0 15 8 3
@@ -66,13 +64,12 @@ def crossed(schools, counts):
     ways, tables, sums = ["FM", "ABCDEFG", "345678"], {}, []
     for name in map("".join, itertools.product(*[way + "_" for way in ways])):
         if "_" not in name:
-            tables[name] = {s: [random.choice(counts) for _ in range(4)] for s in range(schools)}
+            tables[name] = {
+                f"S{s}": [random.choice(counts) for _ in range(4)] for s in range(schools)
+            }
         for at in [at for at in range(3) if name[at] == "_"]:
             parts = [name[:at] + one + name[at + 1 :] for one in ways[at]]
-            tables[name] = {
-                s: [sum(each) for each in zip(*[tables[part][s] for part in parts])]
-                for s in range(schools)
-            }
+            tables[name] = added(tables[part] for part in parts)
             sums += [(name, at, part) for part in parts]
     return tables, sums
 
@@ -83,7 +80,7 @@ def state(schools, regions, districts):
 
     def add(area, numbers, parts):
         for group in ALL_GROUPS:
-            tables[f"{area} {group}"] = {s: schools[s][group] for s in numbers}
+            tables[f"{area} {group}"] = {f"S{s}": schools[s][group] for s in numbers}
             by_area.extend((f"{area} {group}", "area", f"{part} {group}") for part in parts)
         for way, groups in GROUPS.items():
             splits.extend((f"{area} All", way, f"{area} {group}") for group in groups)
@@ -117,26 +114,11 @@ def draw_school(students):
     return school
 
 
-def count_shown(tables, sums, prefix=""):
-    """Returns how many cells are shown in the Total rows of the tables whose titles start so."""
-    with open("counts.csv", "w") as file:
-        file.write("table,school,category,count\n")
-        for title, table in tables.items():
-            for s, row in table.items():
-                file.writelines(f"{title},S{s},L{c},{count}\n" for c, count in enumerate(row))
-    lines = [f"{whole},{way},{part}\n" for whole, way, part in sums]
-    Path("sums.csv").write_text("table,by,part\n" + "".join(lines))
-
-    files = ["--sums", "sums.csv", "--out", "tables.txt", "--explanation", "why.txt"]
-    subprocess.run([os.environ["PROGRAM"], "counts.csv", *files], check=True, timeout=30)
-
-    published = old_reader.read(Path("tables.txt").read_text())
-    totals = [cell for one in published if one.title.startswith(prefix) for cell in one.cells[-1]]
-    return len(totals) - totals.count(None)
-
-
 def expect_shown(owed, release, prefix=""):
-    shown = count_shown(*release, prefix)
+    """Counts the cells that are shown in the Total rows of the tables whose titles start so."""
+    published = publish(*release, timeout=30)
+    rows = [table.cells[-1] for title, table in published.items() if title.startswith(prefix)]
+    shown = sum(cell is not None for row in rows for cell in row)
     assert shown == owed, f"{shown} of the {owed} cells in the Total rows are shown"
 
 
