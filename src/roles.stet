@@ -71,6 +71,8 @@ claim every output: Role, other: Role {
 
 // `is_within` also compares files that don't exist yet.
 fn is_same_place(one: Path, other: Path) -> Bool {
+  claim if succeeds and not result { io.is_same_file(one, other) returned false }
+
   io.is_same_file(one, other) or (io.is_within(one, other) and io.is_within(other, one))
 }
 
