@@ -192,6 +192,7 @@ pub proof fn no_shown_star_is_missed(
     }
   }
 
+  // Some table shows the cell, so it's owed a warning, which names the first that does.
   prove shows(other, done.source, hidden.row, column)
   cell_is_listed(done, tables, hidden.row, hidden.column)
 }
